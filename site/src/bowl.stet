@@ -12,6 +12,9 @@ pub type Bowl { pub readonly handfuls: List<Int> }
   claim every grams in @handfuls { pinch <= grams <= 1200 }
   // There's always room for the handfuls that are still to come.
   claim 0 <= @handfuls.sum() <= 1200 - (7 - @handfuls.size) * pinch
+  claim every count in 0..=@handfuls.size {
+    0 <= @handfuls[..count].sum() <= 1200 - (7 - count) * pinch
+  }
   // Every bowl ends with exactly the same amount of flour.
   claim if @handfuls.size == 7 { @handfuls.sum() == 1200 }
 
@@ -47,4 +50,11 @@ pub fn recipe_of(measures: [Int]) -> Recipe {
   for grams in measures { bowl.add(grams) }
   bowl.add(bowl.room())
   bowl
+}
+
+// The flour in the bowl after `count` handfuls, which is also the note that the cook sings then.
+pub fn Bowl.level_after(self, count: Int) -> Int {
+  require 0 <= count <= @handfuls.size
+
+  @handfuls[..count].sum()
 }
