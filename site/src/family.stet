@@ -1,0 +1,40 @@
+// The cooks who can still be heard.
+import ./bowl { Recipe }
+import ./fading { Age }
+
+const names: List<Text> = [
+  "Agnes", "Ottilie", "Maud", "Ilse", "Rosa", "Edith", "Noor", "Thea", "Zofia", "Wren", "Alma",
+  "Imogen", "Sunniva", "Lucia", "Hedda", "Yara", "Cora", "Mirela", "Tove", "Esme", "Anouk",
+  "Bronagh", "Junia", "Keziah", "Delphine", "Freya", "Petra", "Orla", "Vesna",
+]
+
+pub data Cook { generation: Int, recipe: Recipe, age: Age = 0 }
+
+pub fn Cook.name(self) -> Text { names[(@generation - 1).floor_mod(names.size)] }
+
+pub fn Cook.is_heard(self) -> Bool { fading.loudness(@age) > 0 }
+
+// The youngest cook comes first.
+pub type Family { pub readonly cooks: List<Cook> }
+  claim not @cooks.is_empty()
+
+pub fn Family.new(founder: Cook) -> Family { Family { cooks: [founder] } }
+
+pub fn Family.youngest(self) -> Cook { @cooks[0] }
+
+pub fn Family.grow_older(edit self) {
+  claim @cooks == (old @cooks).map(cook => Cook { ..cook, age: fading.older(cook.age) })
+
+  for edit cook in @cooks { cook.age = fading.older(cook.age) }
+}
+
+// Only those who have already faded to silence make way for a newcomer.
+pub fn Family.welcome(edit self, newcomer: Cook) {
+  claim @cooks[0] == newcomer
+  claim every cook in old @cooks {
+    if fading.loudness(cook.age) > 0 { @cooks.has(cook) }
+  }
+
+  @cooks.retain(cook => cook.is_heard())
+  @cooks.insert(0, newcomer)
+}
