@@ -1,0 +1,63 @@
+// What one cook is doing at one moment. The sound and the window are both made from this.
+import ./fading { Age }
+import ./family { Cook }
+import ./score { Time }
+
+// `level` is the flour in her bowl in grams, and her pitch in cents above the low note.
+pub type Voice {
+  pub readonly generation: Int,
+  pub readonly age: Age,
+  pub readonly handfuls: List<Int>,
+  pub readonly begun: Int,
+  pub readonly level: Int,
+  pub readonly is_pouring: Bool,
+}
+  claim 0 <= @begun <= @handfuls.size <= 7
+  claim every grams in @handfuls { 0 <= grams <= 1200 }
+  // She slides across a pane while its flour falls, and otherwise holds the note at one of its
+  // edges.
+  claim {
+    (from, to) = (edge(@handfuls, max(@begun - 1, 0)), edge(@handfuls, @begun))
+    if @is_pouring { from <= @level <= to } else { @level == from or @level == to }
+  }
+
+// A pane's edges are in cents, clockwise from the top of the window, which is an octave round.
+pub data Pane { from: Int, to: Int }
+
+pub fn Voice.of(cook: Cook, place: Size, time: Time) -> Voice {
+  claim result.handfuls == cook.recipe.handfuls and result.age == cook.age
+  claim if time >= score.landing { result.level == 1200 and not result.is_pouring }
+
+  begun = score.begun(time)
+  before = cook.recipe.level_after(max(begun - 1, 0))
+  grams = if begun == 0 { 0 } else { cook.recipe.handfuls[begun - 1] }
+  fallen = if begun == 0 { 0 } else { score.fallen(grams, place, time) }
+  Voice {
+    generation: cook.generation,
+    age: cook.age,
+    handfuls: cook.recipe.handfuls,
+    begun,
+    level: before + fallen,
+    is_pouring: 0 < fallen < grams,
+  }
+}
+
+pub fn Voice.panes(self) -> List<Pane> {
+  claim result.size == @handfuls.size
+  claim every i, pane in result {
+    pane.from == edge(@handfuls, i) and pane.to == edge(@handfuls, i + 1)
+  }
+
+  claim every i, pane in result { pane.to - pane.from == @handfuls[i] }
+
+  List.filled_by(@handfuls.size, i => Pane {
+    from: @handfuls[..i].sum(),
+    to: @handfuls[..i + 1].sum(),
+  })
+}
+
+// Where the first `count` panes end.
+spec fn edge(handfuls: [Int], count: Int) -> Int { handfuls[..count].sum() }
+
+// From 0 to 1.
+pub fn Voice.loudness(self) -> F64 { F64(fading.loudness(@age)) / F64(fading.full_loudness) }
