@@ -1,0 +1,37 @@
+// The round that's being performed, and the clock that moves it on.
+import ./round { Round, first_recipe }
+
+// A longer gap means that the device was asleep, and there's no need to make all of it up.
+const longest_gap = 90_000
+
+pub type Stage = waiting | playing | paused
+
+pub var stage = Stage.waiting
+pub var round = Round(first_recipe, Random.below(1_000_000_000))
+
+var caught_up_at = Clock.monotonic()
+
+pub fn play() {
+  catch_up()
+  @stage = :playing
+}
+
+pub fn pause() {
+  catch_up()
+  @stage = :paused
+}
+
+pub fn catch_up() {
+  elapsed = (Clock.monotonic() - @caught_up_at).ms()
+  @caught_up_at += Duration.from_ms(elapsed)
+  if @stage == :playing { @round.advance(min(elapsed, longest_gap)) }
+}
+
+task keep_time {
+  run while @stage == :playing
+
+  loop {
+    _ = await Window.next_frame()
+    catch_up()
+  }
+}

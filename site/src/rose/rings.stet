@@ -1,0 +1,65 @@
+// Where each cook's ring lies, and how its panes are lit. The picture is 1000 units across, with
+// its origin in the middle.
+import math { tau }
+import ../bowl
+import ../fading
+import ../score { Time }
+import ../voice { Pane, Voice }
+
+pub const size = 1000.0
+pub const hub_radius = 104.0
+const widest_radius = 436.0
+const growing_time = 1200
+
+// Each handful has its own glass, in every ring.
+pub const hues: List<Int> = [222, 350, 158, 22, 275, 192, 45]
+
+// How bright glass is, from 0 to 1, before its note and once its note has passed.
+pub const unlit = 0.2
+const afterglow = 0.48
+
+pub data Ring { voice: Voice, inner: F64, outer: F64 }
+
+pub fn Ring.radius_at(self, fraction: F64) -> F64 { @inner + (@outer - @inner) * fraction }
+
+// The youngest is outermost. The window swells with its first few rings, and after that each new
+// one presses the others toward the middle.
+pub fn rings_of(voices: [Voice]) -> List<Ring> {
+  total = voices.sum(thickness)
+  scale = (widest_radius - hub_radius) / max(total, 0.9 * total + 0.5)
+  var rings = List<Ring>()
+  var outer = hub_radius + total * scale
+  for voice in voices {
+    inner = outer - thickness(voice) * scale
+    rings.push(Ring { voice, inner, outer })
+    outer = inner
+  }
+
+  rings
+}
+
+// A ring grows from nothing and thins to nothing, so the others never jump. The first is there from
+// the start.
+fn thickness(voice: Voice) -> F64 {
+  grown = if voice.generation == 1 { 1.0 } else { score.ease(voice.age, growing_time) }
+  grown * youth(voice).pow(0.8)
+}
+
+// Falls from 1 to 0 over a voice's life.
+pub fn youth(voice: Voice) -> F64 { 1.0 - F64(voice.age) / F64(fading.lifetime) }
+
+// The canvas's angle for a pitch. An octave is one turn, clockwise from the top.
+pub fn angle_of(cents: Int) -> F64 { tau * (F64(cents) / F64(bowl.full_weight) - 0.25) }
+
+// How bright a pane is, as far as the voice has climbed across it.
+pub fn light(pane: Pane, voice: Voice, time: Time) -> F64 {
+  sounding = max(1.0 - score.ease(voice.level - pane.to, bowl.pinch), score.unison(time))
+  brightness = afterglow + (1.0 - afterglow) * sounding
+  unlit + (brightness - unlit) * score.breath(time)
+}
+
+// How bright the rest is. The first ring waits in daylight, which fades as the music starts.
+pub fn light_ahead(voice: Voice) -> F64 {
+  if voice.generation > 1 { return unlit }
+  1.0 - (1.0 - unlit) * score.ease(voice.age, growing_time)
+}

@@ -1,0 +1,32 @@
+import ../round { Round }
+
+test "the rings lie edge to edge, and fill the window from its hub" {
+  var round = Round(round.first_recipe, 1)
+  round.advance(each(0, 14_500, 60_000, 200_000))
+  rings = rings_of(round.voices())
+  expect 300.0 < rings[0].outer <= widest_radius + 1e-9
+  for i in 1..rings.size { expect rings[i].outer == rings[i - 1].inner }
+  expect rings[rings.size - 1].inner.is_near(hub_radius, 1e-9)
+}
+
+test "no ring jumps as one cook arrives and another leaves" {
+  var round = Round(round.first_recipe, 1)
+  round.advance(139_999)
+  before = rings_of(round.voices())
+  round.tick()
+  after = rings_of(round.voices())
+  expect before[9].voice.generation == 1 and after[9].voice.generation == 2
+  for i in 0..9 { expect after[i + 1].inner.is_near(before[i].inner, 0.1) }
+}
+
+test "the pane that's sounding is brightest, until the unison lights them all" {
+  var round = Round(round.first_recipe, 1)
+  round.advance(4000)
+  second = round.voices()[0]
+  expect light(second.panes()[0], second, round.time).is_near(afterglow, 1e-9)
+  expect light(second.panes()[1], second, round.time) == 1.0
+
+  round.advance(8000)
+  last = round.voices()[0]
+  expect last.panes().all(pane => light(pane, last, round.time) == 1.0)
+}
