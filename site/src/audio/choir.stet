@@ -1,0 +1,65 @@
+// Turns a round into samples. It runs on the audio thread, and moves its own copy of the round on,
+// so a busy or hidden page can't make it stumble.
+import ../round { Round }
+import ../score
+import ../voice { Voice }
+import ./hiss { Hiss }
+import ./tone { Blend, Tone }
+
+const voice_gain = 0.13
+
+// Someone who pours in every round can gather more than this many full voices' worth of sound. They
+// all sing more softly then, so as not to overload the speaker.
+const largest_crowd = 5.0
+
+pub type Choir {
+  sample_rate: F64,
+  round: Round,
+  is_singing: Bool = true,
+  spare_milliseconds: F64 = 0.0,
+  tones: Map<Int, Tone> = Map(),
+  hiss: Hiss = Hiss(),
+}
+
+pub fn Choir.new(round: Round, sample_rate: F64) -> Choir { Choir { sample_rate, round } }
+
+pub fn Choir.follow(edit self, round: Round, is_singing: Bool) {
+  @round = round
+  @is_singing = is_singing
+}
+
+// Fills a block in which left and right samples alternate.
+pub fn Choir.fill(edit self, edit block: [F32]) {
+  seconds = F64(block.size / 2) / @sample_rate
+  if @is_singing { @keep_time(seconds) }
+
+  voices = @round.voices()
+  blend = @blend(voices, seconds)
+  block.fill(0.0)
+  @sing(voices, blend, edit block)
+
+  pouring = voices.sum(voice => if voice.is_pouring { voice.loudness() } else { 0.0 })
+  @hiss.pour(0.9 * pouring.sqrt() * blend.gain, seconds, edit block)
+}
+
+fn Choir.keep_time(edit self, seconds: F64) {
+  due = @spare_milliseconds + 1000.0 * seconds
+  @round.advance(due.floor().to_int_clamped())
+  @spare_milliseconds = due - due.floor()
+}
+
+fn Choir.blend(self, voices: [Voice], seconds: F64) -> Blend {
+  crowd = voices.sum(voice => voice.loudness())
+  gain = voice_gain / max(crowd / largest_crowd, 1.0) * score.breath(@round.time)
+  Blend { seconds, gain: if @is_singing { gain } else { 0.0 }, unison: score.unison(@round.time) }
+}
+
+fn Choir.sing(edit self, voices: [Voice], blend: Blend, edit block: [F32]) {
+  @tones.retain((generation, _) => voices.any(voice => voice.generation == generation))
+  var leading_phases = Map<Int, F64>()
+  for voice in voices {
+    edit tone = @tones.get_or_insert(voice.generation, Tone(voice))
+    leading_phase = leading_phases.get_or_insert(voice.level, tone.phase)
+    tone.sing(voice, leading_phase, blend, edit block)
+  }
+}
