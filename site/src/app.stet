@@ -1,5 +1,11 @@
+import ./audio/speaker
 import ./performance
 import ./rose/rose { RoseWindow }
+
+fn listen() {
+  speaker.wake()
+  performance.play()
+}
 
 view Page() {
   <main class="dark">
@@ -12,7 +18,20 @@ view Page() {
       if performance.stage == :playing {
         <button on.click={performance.pause()}>"Pause"</button>
       } else {
-        <button on.click={performance.play()}>"Listen"</button>
+        <button on.click={listen()}>"Listen"</button>
+      }
+      <input
+        type="range"
+        aria-label="Volume"
+        min="0"
+        max="100"
+        value={speaker.volume}
+        on.input={speaker.set_volume(value)}
+      />
+      if speaker.is_unavailable {
+        <p role="alert">
+          "This browser can't make the sound here, so the window is playing in silence."
+        </p>
       }
     </div>
   </main>

@@ -9,22 +9,39 @@ pub type Stage = waiting | playing | paused
 pub var stage = Stage.waiting
 pub var round = Round(first_recipe, Random.below(1_000_000_000))
 
+// This changes whenever the sound should take a fresh copy of the round.
+pub var cue = 0
+
 var caught_up_at = Clock.monotonic()
 
 pub fn play() {
   catch_up()
   @stage = :playing
+  @cue += 1
 }
 
 pub fn pause() {
   catch_up()
   @stage = :paused
+  @cue += 1
 }
 
 pub fn catch_up() {
   elapsed = (Clock.monotonic() - @caught_up_at).ms()
   @caught_up_at += Duration.from_ms(elapsed)
   if @stage == :playing { @round.advance(min(elapsed, longest_gap)) }
+}
+
+// The sound has its own clock, which would slowly drift from the page's. This goes on in a hidden
+// tab, where there are no frames.
+task keep_in_step {
+  run while @stage == :playing
+
+  loop {
+    await sleep(1s)
+    catch_up()
+    @cue += 1
+  }
 }
 
 task keep_time {

@@ -1,0 +1,63 @@
+// Plays the performance through the browser.
+import browser
+import sound
+import ../performance
+import ./chapel
+import ./choir { Choir }
+
+pub var is_unavailable = false
+pub var volume = 80
+
+var audio: AudioContext? = none
+var output: GainNode? = none
+
+// A browser allows sound only in answer to a click or a key, so their handlers call this.
+pub action wake() {
+  restart if running
+
+  if not window.supports("AudioContext") {
+    @is_unavailable = true
+    return
+  }
+
+  context = @audio else AudioContext()
+  @audio = context
+  await context.resume() catch _ { @is_unavailable = true }
+}
+
+pub fn set_volume(percent: Int) {
+  @volume = percent
+  if @output is some(node) {
+    node.gain.set_target_at_time(gain(), node.context.current_time, 0.03)
+  }
+}
+
+fn gain() -> F64 { (F64(@volume) / 100.0).powi(2) }
+
+task sing {
+  run while @audio is not none
+
+  context = @audio else return
+  (opening, sample_rate) = (performance.round, context.sample_rate)
+  var (source, choir) = await sound.keep(
+    context,
+    () => Choir(opening, sample_rate),
+    Choir.fill,
+    channels: 2,
+  ) else {
+    @is_unavailable = true
+    return
+  }
+
+  node = GainNode(context, gain: gain())
+  chapel.surround(context, source).connect(node)
+  node.connect(context.destination)
+  @output = node
+
+  loop {
+    performance.catch_up()
+    (round, is_playing, cue) = (performance.round, performance.stage == :playing, performance.cue)
+    await choir.run((edit it) => it.follow(round, is_playing))
+    await until performance.cue != cue
+  }
+}
