@@ -8,9 +8,16 @@ const names: List<Text> = [
   "Bronagh", "Junia", "Keziah", "Delphine", "Freya", "Petra", "Orla", "Vesna",
 ]
 
-pub data Cook { generation: Int, recipe: Recipe, age: Age = 0 }
+pub type Who = relative | you
 
-pub fn Cook.name(self) -> Text { names[(@generation - 1).floor_mod(names.size)] }
+pub data Cook { generation: Int, recipe: Recipe, age: Age = 0, who: Who = :relative }
+
+pub fn Cook.name(self) -> Text {
+  match @who {
+    :relative => names[(@generation - 1).floor_mod(names.size)]
+    :you => "You"
+  }
+}
 
 pub fn Cook.is_heard(self) -> Bool { fading.loudness(@age) > 0 }
 

@@ -5,12 +5,22 @@ import ./fading
 import ./family { Cook, Family }
 import ./learning
 import ./score { Time }
+import ./turn { Turn }
 import ./voice { Voice }
 
 // The Dorian scale in pure tuning, to the nearest cent: 9/8, 6/5, 4/3, 3/2, 5/3 and 9/5.
 pub const first_recipe: Recipe = bowl.recipe_of([204, 112, 182, 204, 182, 134])
 
-pub type Round { pub readonly family: Family, pub readonly time: Time = 0, rng: Rng }
+pub type Round {
+  pub readonly family: Family,
+  pub readonly time: Time = 0,
+  pub readonly turn: Turn? = none,
+  // The listener is holding her key, but it's too late for her to join this bowl.
+  pub readonly is_listener_next: Bool = false,
+  rng: Rng,
+}
+  // The choir never pours its last handful without the listener.
+  claim if @turn is some(turn) and @time >= score.last_start { turn.bowl.is_full() }
 
 pub fn Round.new(recipe: Recipe, seed: Int) -> Round {
   Round { family: Family(Cook { generation: 1, recipe }), rng: random.new(seed) }
@@ -18,7 +28,7 @@ pub fn Round.new(recipe: Recipe, seed: Int) -> Round {
 
 // The youngest comes first.
 pub fn Round.voices(self) -> List<Voice> {
-  claim result.size == @family.cooks.size
+  claim result.size == @family.cooks.size + (if @turn is none { 0 } else { 1 })
 
   // The closing unison is always perfect.
   claim if @time >= score.landing {
@@ -26,8 +36,28 @@ pub fn Round.voices(self) -> List<Voice> {
   }
 
   var voices = List<Voice>()
+  if @turn is some(turn) { voices.push(Voice.of_listener(turn, @time)) }
   for place, cook in @family.cooks { voices.push(Voice.of(cook, place, @time)) }
   voices
+}
+
+pub fn Round.press(edit self) {
+  claim @family == old @family
+
+  if @time >= score.last_start {
+    @is_listener_next = true
+  } else if edit @turn is some(turn) {
+    turn.press()
+  } else {
+    @turn = Turn(@family.youngest().generation + 1)
+  }
+}
+
+pub fn Round.release(edit self) {
+  claim @family == old @family
+
+  @is_listener_next = false
+  if edit @turn is some(turn) { turn.release() }
 }
 
 // Lets a millisecond pass.
@@ -40,16 +70,36 @@ pub fn Round.tick(edit self) {
   }
 
   @family.grow_older()
-  if @time + 1 < score.length { @time += 1 } else { @pass_down() }
+  if edit @turn is some(turn) { turn.tick() }
+  if @time + 1 < score.length { @time = @next_time() } else { @pass_down() }
 }
 
 pub fn Round.advance(edit self, milliseconds: Int) {
   for _ in 0..milliseconds { @tick() }
 }
 
+// During the listener's turn, the choir hurries if she's ahead and holds its note if she's behind.
+fn Round.next_time(self) -> Int {
+  turn = @turn else return @time + 1
+  if @time >= score.last_start { return @time + 1 }
+
+  begun = score.begun(@time)
+  next_start = score.start_of(begun + 1)
+  if turn.begun() <= begun { return min(@time + 1, next_start - 1) }
+  if score.is_settled(@time) { next_start } else { @time + 1 }
+}
+
 fn Round.pass_down(edit self) {
-  teacher = @family.youngest()
-  recipe = learning.learn(teacher.recipe, edit @rng)
-  @family.welcome(Cook { generation: teacher.generation + 1, recipe })
+  if @turn?.cook() is some(listener) { @family.welcome(listener) }
   @time = 0
+
+  teacher = @family.youngest()
+  generation = teacher.generation + 1
+  if @is_listener_next {
+    @turn = Turn(generation)
+    @is_listener_next = false
+  } else {
+    @turn = none
+    @family.welcome(Cook { generation, recipe: learning.learn(teacher.recipe, edit @rng) })
+  }
 }

@@ -35,3 +35,86 @@ test "the choir grows to ten voices, and stays at that" {
   generations = round_after(15 * 14_000).voices().map(voice => voice.generation)
   expect generations == [16, 15, 14, 13, 12, 11, 10, 9, 8, 7]
 }
+
+fn Round.pour(edit self, grams: Int) {
+  @press()
+  @advance(4 * grams)
+  @release()
+  @advance(2000)
+}
+
+test "the choir waits for you to catch up, and then follows you" {
+  var round = round_after(3000)
+  round.pour(50)
+  expect round.levels() == [50, 316]
+  round.pour(300)
+  expect round.levels() == [350, 316]
+  round.pour(100)
+  expect round.levels() == [450, 498]
+}
+
+test "your granddaughter learns from you, while you go on singing" {
+  var round = round_after(0)
+  for grams in [400, 50, 50, 50, 400, 50, 0] { round.pour(grams) }
+  expect round.levels() == [1200, 1200]
+
+  round.advance(2000)
+  [child, you, _] = round.family.cooks else panic("there are three cooks")
+  expect you.name() == "You" and you.recipe.handfuls == [400, 50, 50, 50, 400, 50, 200]
+  expect child.recipe != you.recipe and 379 <= child.recipe.handfuls[0] <= 421
+}
+
+test "seven quick taps wait on the sixth note until the choir gets there" {
+  var round = round_after(0)
+  for _ in 0..7 {
+    round.press()
+    round.release()
+  }
+
+  round.advance(1400)
+  expect round.levels() == [180, 204]
+  round.advance(5500)
+  expect round.levels() == [1200, 1200]
+}
+
+test "a key that's held during the unison waits for the next bowl, and a tap does nothing" {
+  var held = round_after(11_000)
+  held.press()
+  var tapped = copy held
+  tapped.release()
+  expect held.levels() == [1200]
+
+  held.advance(3400)
+  expect held.levels() == [100, 0]
+  tapped.advance(3400)
+  expect tapped.turn is none and tapped.family.youngest().name() == "Ottilie"
+}
+
+type Gesture = press | release | wait(u8)
+
+test "whatever you do, every voice only climbs, and the round comes to its unison" (
+  gestures: List<Gesture>,
+) {
+  var round = round_after(0)
+  for gesture in gestures {
+    before = copy round
+    match gesture {
+      :press => round.press()
+      :release => round.release()
+      :wait(time) => round.advance(8 * Int(time))
+    }
+
+    if round.time >= before.time {
+      for voice in before.voices() {
+        expect round.voices()
+          .any(now => now.generation == voice.generation and now.level >= voice.level)
+      }
+    }
+  }
+
+  for _ in 0..30 {
+    if round.time < score.landing { round.advance(1000) }
+  }
+
+  expect round.levels().all(level => level == 1200)
+}

@@ -30,6 +30,12 @@ pub fn begun(time: Time) -> Int {
 // When a handful is begun, counting them from 1.
 pub fn start_of(handful: Int) -> Int { opening + (handful - 1) * beat }
 
+// Whether everyone is sure to have reached her note, so that the rest of the beat can be skipped.
+pub fn is_settled(time: Time) -> Bool {
+  if time < opening { return time >= breath_in }
+  time >= start_of(begun(time)) + longest_echo + longest_pour
+}
+
 // How much has fallen of the latest handful, which weighs `grams`. The youngest cook's place is 0.
 pub fn fallen(grams: Int, place: Size, time: Time) -> Int {
   require 0 < grams <= bowl.full_weight

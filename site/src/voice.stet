@@ -1,7 +1,9 @@
 // What one cook is doing at one moment. The sound and the window are both made from this.
+import ./bowl
 import ./fading { Age }
 import ./family { Cook }
 import ./score { Time }
+import ./turn { Turn }
 
 // `level` is the flour in her bowl in grams, and her pitch in cents above the low note.
 pub type Voice {
@@ -39,6 +41,26 @@ pub fn Voice.of(cook: Cook, place: Size, time: Time) -> Voice {
     begun,
     level: before + fallen,
     is_pouring: 0 < fallen < grams,
+  }
+}
+
+// The listener keeps her own time until the last handful, which she pours with everyone else.
+pub fn Voice.of_listener(turn: Turn, time: Time) -> Voice {
+  claim if turn.bowl.is_full() and time >= score.landing { result.level == 1200 }
+
+  if turn.cook() is some(cook) and time >= score.last_start { return Voice.of(cook, 0, time) }
+
+  var handfuls = turn.bowl.handfuls
+  if turn.is_pouring { handfuls.push(turn.falling()) }
+  begun = min(handfuls.size, bowl.handful_count - 1)
+  level = handfuls[..begun].sum()
+  Voice {
+    generation: turn.generation,
+    age: turn.age,
+    handfuls,
+    begun,
+    level,
+    is_pouring: turn.is_pouring,
   }
 }
 
