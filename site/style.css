@@ -13,7 +13,7 @@
   --font-size: 1rem;
 }
 
-html, body { background: var(--night); color: var(--flour) }
+html, body, main { background: var(--night); color: var(--flour) }
 
 main {
   display: grid;
@@ -42,4 +42,5 @@ h1 em { color: var(--gold) }
 }
 
 .rose > * { grid-area: 1 / 1 }
+.weight { margin: 0; font-variant-numeric: lining-nums tabular-nums }
 .rose canvas { width: min(100%, 98dvh); aspect-ratio: 1 }

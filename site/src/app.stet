@@ -1,38 +1,20 @@
-import ./audio/speaker
-import ./performance
+import ./controls { Controls }
 import ./rose/rose { RoseWindow }
 
-fn listen() {
-  speaker.wake()
-  performance.play()
-}
-
 view Page() {
-  <main class="dark">
+  <main
+    class="dark"
+    on.keydown={if event.key == " " { controls.hold_key(event, :space_bar) }}
+    on.keyup={
+      if event.key == " " { controls.let_go(:space_bar) }
+      if event.key == "Enter" { controls.let_go(:enter_key) }
+    }
+  >
     <header>
       <h1>"Seven Handfuls " <em>"of"</em> " Flour"</h1>
       <p>"A bread recipe, passed down by hand and sung as a round."</p>
     </header>
     <RoseWindow/>
-    <div class="controls">
-      if performance.stage == :playing {
-        <button on.click={performance.pause()}>"Pause"</button>
-      } else {
-        <button on.click={listen()}>"Listen"</button>
-      }
-      <input
-        type="range"
-        aria-label="Volume"
-        min="0"
-        max="100"
-        value={speaker.volume}
-        on.input={speaker.set_volume(value)}
-      />
-      if speaker.is_unavailable {
-        <p role="alert">
-          "This browser can't make the sound here, so the window is playing in silence."
-        </p>
-      }
-    </div>
+    <Controls/>
   </main>
 }

@@ -1,14 +1,8 @@
 import math { tau }
-import test_tabs { BrowserTab, TestColor, css, open_tab, wait }
+import test_tabs { BrowserTab, TestColor, css, wait }
+import ./helpers { listening }
 
 with test_tabs
-
-fn listening() -> BrowserTab {
-  tab = open_tab("/")
-  tab.set_frame_rate(4)
-  tab.click("Listen")
-  tab
-}
 
 // The color of the window at a pitch, and at a radius where the picture's edge is 500.
 fn glass_at(tab: BrowserTab, cents: Int, radius: F64) -> TestColor {

@@ -26,6 +26,17 @@ pub fn pause() {
   @cue += 1
 }
 
+pub fn press() {
+  play()
+  @round.press()
+}
+
+pub fn release() {
+  catch_up()
+  @round.release()
+  @cue += 1
+}
+
 pub fn catch_up() {
   elapsed = (Clock.monotonic() - @caught_up_at).ms()
   @caught_up_at += Duration.from_ms(elapsed)

@@ -9,15 +9,16 @@ import ./shapes { Pen }
 const most_pixels = 1600
 
 pub view RoseWindow() {
-  live ring_count = performance.round.voices().size
+  live voices = performance.round.voices()
 
   <div class="rose">
     <canvas
       id="glass"
       role="img"
-      aria-label="A stained-glass window of {@ring_count.with_noun("ring", "rings")}"
+      aria-label="A stained-glass window of {@voices.size.with_noun("ring", "rings")}"
       on.mount={await animate(element)}
     ></canvas>
+    <p class="weight">"{@voices[0].level} g"</p>
   </div>
 }
 

@@ -1,0 +1,112 @@
+// The buttons, and the keys and fingers that hold them.
+import icons { Icon }
+import ./audio/speaker
+import ./performance
+
+pub type Grip = space_bar | enter_key | pointer(Int)
+
+// Flour falls from the first of these going down until the last is let go.
+var grips = Set<Grip>()
+
+fn hold(grip: Grip) {
+  if @grips.is_empty() {
+    speaker.wake()
+    performance.press()
+  }
+
+  @grips.add(grip)
+}
+
+pub fn hold_key(event: KeyEvent, grip: Grip) {
+  if event.ctrl or event.alt or event.meta { return }
+  event.prevent_default()
+  if not event.repeat { hold(grip) }
+}
+
+pub fn let_go(grip: Grip) {
+  if not @grips.has(grip) { return }
+  @grips.swap_remove(grip)
+  if @grips.is_empty() { performance.release() }
+
+  // A phone doesn't allow sound until the first touch has ended.
+  speaker.wake()
+}
+
+// A key that's let go in another window or tab is never reported.
+task let_go_on_leaving {
+  loop {
+    await Window.wait_for(["blur", "visibilitychange"])
+    @grips = Set()
+    performance.release()
+  }
+}
+
+fn play_or_pause() {
+  if performance.stage == :playing { return performance.pause() }
+  speaker.wake()
+  performance.play()
+}
+
+pub view Controls() {
+  live is_playing = performance.stage == :playing
+
+  <div class="controls">
+    <Button class.inviting={not @is_playing} on.press={play_or_pause()}>
+      if @is_playing {
+        <Icon name={icons.pause}/>"Pause"
+      } else {
+        <Icon name={icons.play}/>"Listen"
+      }
+    </Button>
+    <PourButton is_inviting={@is_playing}/>
+    <label class="volume">
+      <Icon name={if speaker.volume == 0 { icons.volume_x } else { icons.volume_2 }}/>
+      <input
+        type="range"
+        aria-label="Volume"
+        min="0"
+        max="100"
+        value={speaker.volume}
+        on.input={speaker.set_volume(value)}
+      />
+    </label>
+    if speaker.is_unavailable {
+      <p role="alert">"This browser can't make the sound here, so the window plays in silence."</p>
+    }
+  </div>
+}
+
+view PourButton(is_inviting: Bool) {
+  <button
+    id="pour"
+    aria-label="Hold to pour"
+    aria-keyshortcuts="Space"
+    class.inviting={is_inviting}
+    class.held={not @grips.is_empty()}
+    on.keydown={if event.key == "Enter" { hold_key(event, :enter_key) }}
+    on.pointerdown={if event.button == 0 { hold(:pointer(event.id)) }}
+    // With this, the button keeps a pointer that slides off it.
+    on.pointermove={}
+    on.pointerup={let_go(:pointer(event.id))}
+    on.pointercancel={let_go(:pointer(event.id))}
+    on.contextmenu={event.prevent_default()}
+  >
+    "Hold to pour"
+    <kbd>"Space"</kbd>
+  </button>
+}
+
+// Space presses this button for someone who reached it by Tab. After a click, Space goes back to
+// pouring.
+view Button(children: view(), on.press, ...button) {
+  <button
+    on.keydown.space={event.stop_propagation()}
+    on.click={
+      if event.click_count > 0 { Window.focus("pour") }
+      on.press()
+    }
+    ...
+  >
+    children()
+  </button>
+}

@@ -1,0 +1,23 @@
+import test_tabs { BrowserTab, open_tab, wait }
+
+pub fn opened(address: Str = "/") -> BrowserTab {
+  tab = open_tab(address)
+  tab.set_frame_rate(4)
+  tab
+}
+
+pub fn listening() -> BrowserTab {
+  tab = opened()
+  tab.click("Listen")
+  tab
+}
+
+// Holds the space bar for each weight in turn, at 250 grams a second.
+pub fn pour(tab: BrowserTab, weights: [Int]) {
+  for grams in weights {
+    tab.key_down("space")
+    wait(4ms * grams)
+    tab.key_up("space")
+    wait(1.5s)
+  }
+}
