@@ -32,6 +32,13 @@ main > header p { margin: 0.5rem 0 0; color: var(--faint) }
 h1 { margin: 0; font-size: 2.25rem; font-weight: 400; line-height: 1.1; letter-spacing: -0.01em }
 h1 em { color: var(--gold) }
 
+.caption { min-height: 6.6rem; padding-top: 1rem; border-top: 1px solid var(--line) }
+.caption > * { margin: 0; animation: appear 0.5s }
+.caption h2 { color: var(--gold); font-size: 1.4rem; font-style: italic; font-weight: 400 }
+.caption p { margin-top: 0.3rem; line-height: 1.45 }
+
+@keyframes appear { from { opacity: 0 } }
+
 .rose {
   position: sticky;
   top: 0;

@@ -1,4 +1,6 @@
 import ./controls { Controls }
+import ./performance
+import ./story
 import ./rose/rose { RoseWindow }
 
 view Page() {
@@ -15,6 +17,17 @@ view Page() {
       <p>"A bread recipe, passed down by hand and sung as a round."</p>
     </header>
     <RoseWindow/>
+    <Caption/>
     <Controls/>
   </main>
+}
+
+view Caption() {
+  live caption = story.caption(performance.round)
+
+  // A screen reader gives the instructions, but doesn't talk over the rest of the music.
+  <div class="caption" aria-live={if performance.round.turn is none { "off" } else { "polite" }}>
+    <h2 key={@caption.title}>{@caption.title}</h2>
+    <p key={@caption.text}>{@caption.text}</p>
+  </div>
 }

@@ -13,6 +13,8 @@ pub const first_recipe: Recipe = bowl.recipe_of([204, 112, 182, 204, 182, 134])
 
 pub type Round {
   pub readonly family: Family,
+  // The last cook who made up a recipe of her own, which the others are trying to remember.
+  pub readonly author: Cook,
   pub readonly time: Time = 0,
   pub readonly turn: Turn? = none,
   // The listener is holding her key, but it's too late for her to join this bowl.
@@ -23,7 +25,8 @@ pub type Round {
   claim if @turn is some(turn) and @time >= score.last_start { turn.bowl.is_full() }
 
 pub fn Round.new(recipe: Recipe, seed: Int) -> Round {
-  Round { family: Family(Cook { generation: 1, recipe }), rng: random.new(seed) }
+  founder = Cook { generation: 1, recipe }
+  Round { family: Family(founder), author: founder, rng: random.new(seed) }
 }
 
 // The youngest comes first.
@@ -90,7 +93,11 @@ fn Round.next_time(self) -> Int {
 }
 
 fn Round.pass_down(edit self) {
-  if @turn?.cook() is some(listener) { @family.welcome(listener) }
+  if @turn?.cook() is some(listener) {
+    @family.welcome(listener)
+    @author = listener
+  }
+
   @time = 0
 
   teacher = @family.youngest()

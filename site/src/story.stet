@@ -1,0 +1,95 @@
+// Tells what's happening, in words.
+import ./bowl { Recipe, handful_count }
+import ./family { Cook }
+import ./round { Round }
+import ./score
+import ./turn { Turn }
+
+pub data Caption { title: Text, text: Text }
+
+pub fn caption(round: Round) -> Caption {
+  if round.is_listener_next {
+    return Caption {
+      title: "You’re next",
+      text: "Keep holding. Your flour will fall as soon as this note has rung out.",
+    }
+  }
+
+  if round.time >= score.last_start { return closing(round) }
+  if round.turn is some(turn) { return instructions(turn) }
+
+  cook = round.family.youngest()
+  if cook.generation == round.author.generation {
+    opening(cook)
+  } else {
+    inheritance(cook, round.author)
+  }
+}
+
+fn opening(cook: Cook) -> Caption {
+  Caption {
+    title: "{cook.name()} never owned a scale",
+    text: "Her voice climbs by the weight of each handful. Seven fill the bowl, and bring her up an octave.",
+  }
+}
+
+fn inheritance(cook: Cook, author: Cook) -> Caption {
+  whose = if author.who == :you { "your" } else { "{author.name()}’s" }
+  gap = widest_gap(cook.recipe, author.recipe)
+  Caption {
+    title: "{cook.name()}, {descent(cook.generation - author.generation, whose)}",
+    text: "She learned by watching, and swears that this is {whose} recipe. On the way up, she’s as much as {gap} g out.",
+  }
+}
+
+// Each cook is the granddaughter of the one before.
+fn descent(steps: Int, whose: Str) -> Text {
+  if steps == 1 { "{whose} granddaughter" } else { "{steps} granddaughters later" }
+}
+
+// The most that the two bowls differ by, after the same number of handfuls.
+fn widest_gap(a: Recipe, b: Recipe) -> Int {
+  var widest = 0
+  for count in 1..handful_count {
+    widest = max(widest, (a.level_after(count) - b.level_after(count)).abs())
+  }
+
+  widest
+}
+
+fn closing(round: Round) -> Caption {
+  voices = round.voices()
+  missing = voices[0].handfuls[handful_count - 1]
+  who = if round.turn is none { "{round.family.youngest().name()} makes" } else { "You make" }
+  ending = if voices.size == 1 {
+    "the bowl is full"
+  } else {
+    "{voices.size} voices land on one pure note"
+  }
+
+  Caption {
+    title: "The last handful, by feel",
+    text: "{who} up the missing {missing} g, and {ending}.",
+  }
+}
+
+fn instructions(turn: Turn) -> Caption {
+  if turn.bowl.is_full() {
+    return Caption {
+      title: "Your last handful is ready",
+      text: "It will fall when the others have caught up.",
+    }
+  }
+
+  text = if turn.is_guided {
+    "An old hand has closed over yours, to finish the bowl. Hold to take over again."
+  } else if turn.bowl.handfuls_left() == 1 {
+    "Press once more. You’ll judge this one by feel, and it will come out right."
+  } else if turn.bowl.room() == bowl.pinch {
+    "The bowl is nearly full, so there’s only room for pinches now."
+  } else {
+    "Hold to pour, and let go to keep the note. The longer you hold, the higher you climb."
+  }
+
+  Caption { title: "Your handful {turn.bowl.handfuls.size + 1} of {handful_count}", text }
+}
