@@ -51,3 +51,24 @@ h1 em { color: var(--gold) }
 .rose > * { grid-area: 1 / 1 }
 .weight { margin: 0; font-variant-numeric: lining-nums tabular-nums }
 .rose canvas { width: min(100%, 98dvh); aspect-ratio: 1 }
+
+main .recipe-book { align-self: start; margin-bottom: 1rem; border: 0; background: none; box-shadow: none }
+.recipe-book table { width: 100%; min-width: 0; table-layout: fixed; background: none }
+.recipe-book :is(thead, tr, th, td) { border: 0; background: none; box-shadow: none }
+
+.recipe-book :is(th, td) {
+  height: auto;
+  padding: 0.2rem 0;
+  color: var(--faint);
+  font-size: 0.95rem;
+  font-variant-numeric: lining-nums tabular-nums;
+  font-weight: 400;
+}
+
+.recipe-book thead th { border-bottom: 1px solid var(--line); font-style: italic }
+.recipe-book tr > :is(:first-child, :last-child) { width: 15% }
+.recipe-book tbody tr > :first-child { color: var(--flour) }
+.recipe-book tbody tr > :last-child { color: var(--gold) }
+
+.handful { color: hsl(var(--hue) 40% 70%); transition: color 0.4s, text-shadow 0.4s }
+.handful.sounding { color: white; text-shadow: 0 0 0.4em hsl(var(--hue) 100% 65%), 0 0 1em hsl(var(--hue) 100% 55%) }

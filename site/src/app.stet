@@ -1,6 +1,7 @@
 import ./controls { Controls }
 import ./performance
 import ./story
+import ./recipe_book { RecipeBook }
 import ./rose/rose { RoseWindow }
 
 view Page() {
@@ -19,6 +20,7 @@ view Page() {
     <RoseWindow/>
     <Caption/>
     <Controls/>
+    <RecipeBook/>
   </main>
 }
 

@@ -1,0 +1,33 @@
+import test_tabs { BrowserTab, css, wait }
+import ./helpers { listening, opened, pour }
+
+with test_tabs
+
+fn rows(tab: BrowserTab) -> List<Text> { tab.texts(css("tbody tr:has(.handful)")) }
+
+test "the book starts with Agnes's measures" {
+  expect rows(opened()) == ["Agnes 204 112 182 204 182 134 182 1200"]
+}
+
+test "your row fills in as you pour, and marks the handfuls that are sounding" {
+  tab = listening()
+  pour(tab, [100, 250])
+  expect rows(tab) == ["You 100 250 · · · · · 350", "Agnes 204 112 182 204 182 134 182 1200"]
+  expect tab.texts(css(".sounding")) == ["250", "112"]
+}
+
+test "generations go by in a hidden tab, and their different measures all add up" {
+  tab = listening()
+  tab.hide()
+  wait(145s)
+  tab.show()
+  wait(500ms)
+
+  lines = rows(tab).map(row => row.words().list().map(word => "{word}"))
+  expect lines.size == 10 and lines[0][0] == "Alma" and lines[9][0] == "Ottilie"
+  for line in lines {
+    expect line[1..8].filter_map(word => word.to_int()).sum() == 1200
+  }
+
+  for i in 1..10 { expect lines[i][1..] != lines[i - 1][1..] }
+}
