@@ -13,9 +13,11 @@
   --font-size: 1rem;
 }
 
-html, body, main { background: var(--night); color: var(--flour) }
+html, body { background: var(--night); overflow-x: clip }
 
 main {
+  background: none;
+  color: var(--flour);
   display: grid;
   grid-template-columns: 25rem minmax(0, 1fr);
   grid-template-rows: auto auto auto 1fr;
@@ -39,18 +41,35 @@ h1 em { color: var(--gold) }
 
 @keyframes appear { from { opacity: 0 } }
 
+main > * { z-index: 1 }
+
 .rose {
   position: sticky;
   top: 0;
+  z-index: 0;
   grid-area: 1 / 2 / -1;
   display: grid;
   place-items: center;
   height: 100dvh;
+  container-type: size;
+  pointer-events: none;
 }
 
-.rose > * { grid-area: 1 / 1 }
-.weight { margin: 0; font-variant-numeric: lining-nums tabular-nums }
-.rose canvas { width: min(100%, 98dvh); aspect-ratio: 1 }
+.rose > *, .rose::after { position: relative; grid-area: 1 / 1 }
+.rose canvas, .rose::after { width: 98cqmin; height: 98cqmin }
+
+/* This gives the glass its ripples, and the wall its grain. */
+.rose::after { content: ""; background: url(./ripples.svg) center / cover; will-change: transform }
+
+#glow { scale: 1.5 }
+
+.weight {
+  top: 7.1cqmin;
+  z-index: 1;
+  margin: 0;
+  font-size: max(2.3cqmin, 0.7rem);
+  font-variant-numeric: lining-nums tabular-nums;
+}
 
 main .recipe-book { align-self: start; margin-bottom: 1rem; border: 0; background: none; box-shadow: none }
 .recipe-book table { width: 100%; min-width: 0; table-layout: fixed; background: none }
@@ -59,6 +78,7 @@ main .recipe-book { align-self: start; margin-bottom: 1rem; border: 0; backgroun
 .recipe-book :is(th, td) {
   height: auto;
   padding: 0.2rem 0;
+  overflow: visible;
   color: var(--faint);
   font-size: 0.95rem;
   font-variant-numeric: lining-nums tabular-nums;
@@ -72,3 +92,13 @@ main .recipe-book { align-self: start; margin-bottom: 1rem; border: 0; backgroun
 
 .handful { color: hsl(var(--hue) 40% 70%); transition: color 0.4s, text-shadow 0.4s }
 .handful.sounding { color: white; text-shadow: 0 0 0.4em hsl(var(--hue) 100% 65%), 0 0 1em hsl(var(--hue) 100% 55%) }
+
+@media (max-width: 52rem) {
+  main { display: flex; flex-direction: column; gap: 0.75rem; max-width: 40rem; padding: 0 1rem }
+  main > header { padding-top: 1.1rem; text-align: center }
+  main > header p { font-size: 0.85rem }
+  h1 { font-size: 1.75rem }
+  .rose { position: relative; height: min(100vw, 56svh); margin: -0.5rem -1rem }
+  .caption { min-height: 6.4rem; padding-top: 0; border: 0; text-align: center }
+  main .recipe-book { align-self: stretch }
+}

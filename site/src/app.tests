@@ -31,9 +31,9 @@ test "the pane that's lit runs from the last note to this one" {
   set_time_limit(120s)
   tab = listening()
   wait(4s)
-  expect spans(lit_span(tab, 320.0), 204, 316)
+  expect spans(lit_span(tab, 215.0), 204, 316)
   wait(4.5s)
-  expect spans(lit_span(tab, 320.0), 702, 884)
+  expect spans(lit_span(tab, 215.0), 702, 884)
 }
 
 test "the window grows a ring for each cook, but not while it's paused" {
@@ -56,7 +56,7 @@ test "the caption follows the recipe from Agnes to her granddaughter" {
   tab = listening()
   expect title(tab) == "Agnes never owned a scale"
   wait(12s)
-  expect words(tab) == "Agnes makes up the missing 182 g, and the bowl is full."
+  expect words(tab) == "Agnes makes up the missing 182 grams, and the bowl is full."
   wait(3s)
   expect title(tab) == "Ottilie, Agnes’s granddaughter"
 }
@@ -68,7 +68,7 @@ test "you pour a bowl, and your granddaughter inherits it" {
   pour(tab, [100, 200, 100, 250])
   expect words(tab).starts_with("Press once more.")
   pour(tab, [10])
-  expect words(tab) == "You make up the missing 250 g, and 2 voices land on one pure note."
+  expect words(tab) == "You make up the missing 250 grams, and 2 voices land on one pure note."
   expect tab.texts(css(".weight")) == ["1200 g"]
   wait(3s)
   expect title(tab) == "Maud, your granddaughter"
@@ -90,5 +90,5 @@ test "a bowl that you walk away from is finished for you" {
   wait(7s)
   expect words(tab).starts_with("An old hand")
   wait(8s)
-  expect words(tab) == "You make up the missing 150 g, and 2 voices land on one pure note."
+  expect words(tab) == "You make up the missing 150 grams, and 2 voices land on one pure note."
 }

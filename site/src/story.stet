@@ -38,7 +38,7 @@ fn inheritance(cook: Cook, author: Cook) -> Caption {
   gap = widest_gap(cook.recipe, author.recipe)
   Caption {
     title: "{cook.name()}, {descent(cook.generation - author.generation, whose)}",
-    text: "She learned by watching, and swears that this is {whose} recipe. On the way up, she’s as much as {gap} g out.",
+    text: "She learned by watching, and swears that this is {whose} recipe. On the way up, she’s as much as {gap.with_noun("gram", "grams")} out.",
   }
 }
 
@@ -69,7 +69,7 @@ fn closing(round: Round) -> Caption {
 
   Caption {
     title: "The last handful, by feel",
-    text: "{who} up the missing {missing} g, and {ending}.",
+    text: "{who} up the missing {missing} grams, and {ending}.",
   }
 }
 

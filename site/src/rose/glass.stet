@@ -1,13 +1,13 @@
-// Paints one cook's ring of seven panes.
+// Paints one cook's ring of seven panes, as it looks when it's fully lit.
 import browser
-import ../score { Time }
+import ../bowl
 import ../voice { Pane }
 import ./rings { Ring, angle_of }
 import ./shapes { Pen, Point, fill, lead, polar, scatter, stroke }
 
-const cents_per_petal = 46
+const cents_per_arch = 33
 
-// The part of a pane that one petal is painted in.
+// The part of a pane that one arch is painted in.
 data Cell { inner: F64, outer: F64, middle: F64, half_width: F64 }
 
 // `across` runs from -1 to 1, and `up` from 0 at the inner edge to 1 at the outer.
@@ -15,92 +15,77 @@ fn Cell.point(self, across: F64, up: F64) -> Point {
   polar(@inner + (@outer - @inner) * up, @middle + @half_width * across)
 }
 
-pub fn paint_ring(pen: Pen, ring: Ring, time: Time) {
+pub fn paint_ring(pen: Pen, ring: Ring) {
   panes = ring.voice.panes()
-  for index, pane in panes {
-    paint_pane(pen, ring, pane, rings.hues[index])
-    light_pane(pen, ring, pane, time)
-  }
+  for index, pane in panes { paint_pane(pen, ring, pane, rings.hues[index]) }
+  shade_edges(pen, ring)
 
   width = ring.outer - ring.inner
   shapes.circle(pen, shapes.center, ring.outer)
   stroke(pen, lead, min(width * 0.25, 5.0))
   for pane in panes {
     shapes.spoke(pen, ring.inner, ring.outer, angle_of(pane.to))
-    stroke(pen, lead, min(3.0 + width * 0.04, 8.0))
+    stroke(pen, lead, min(3.0 + width * 0.07, 9.0))
   }
-
-  paint_note(pen, ring, time)
 }
 
+// A pane is a row of pointed arches, and no two pieces of its glass are quite the same color.
 fn paint_pane(pen: Pen, ring: Ring, pane: Pane, hue: Int) {
-  (from, to) = (angle_of(pane.from), angle_of(pane.to))
-  saturation = (35.0 + 60.0 * rings.youth(ring.voice).sqrt()).to_int_clamped()
-  shapes.sector(pen, ring.inner, ring.outer, from, to)
-  fill(pen, "hsl({hue} {saturation}% 36%)")
+  saturation = (40.0 + 48.0 * rings.youth(ring.voice).sqrt()).to_int_clamped()
+  line_width = min((ring.outer - ring.inner) * 0.032, 3.0)
+  cells = cells_of(ring, pane)
 
-  count = max((pane.to - pane.from + cents_per_petal / 2) / cents_per_petal, 1)
-  half_width = (to - from) / F64(2 * count)
-  for index in 0..count {
-    middle = from + half_width * F64(2 * index + 1)
-    cell = Cell { inner: ring.inner, outer: ring.outer, middle, half_width }
-    paint_cell(pen, cell, hue, saturation, ring.voice.generation * 613 + hue * 7 + index * 5)
+  shapes.sector(pen, ring.inner, ring.outer, angle_of(pane.from), angle_of(pane.to))
+  fill(pen, "hsl({hue} {saturation}% 29%)")
+
+  for index, cell in cells {
+    seed = ring.voice.generation * 613 + hue * 7 + index
+    tint = hue + (22.0 * scatter(seed) - 11.0).to_int_clamped()
+    lightness = 38 + (20.0 * scatter(seed + 911)).to_int_clamped()
+    arch(pen, cell, 1.0, 0.98)
+    fill(pen, "hsl({tint} {saturation}% {lightness}%)")
+    stroke(pen, lead, line_width)
+    arch(pen, cell, 0.48, 0.62)
+    fill(pen, "hsl({tint} {saturation}% {lightness + 24}%)")
+    stroke(pen, lead, 0.6 * line_width)
   }
 }
 
-// A petal of two leaves, with a paler heart. No two pieces of glass are quite the same color.
-fn paint_cell(pen: Pen, cell: Cell, hue: Int, saturation: Int, seed: Int) {
-  line_width = min((cell.outer - cell.inner) * 0.024, 2.4)
-  for piece, (sides, height, lightness) in pieces {
-    tint = hue + (20.0 * scatter(seed + piece) - 10.0).to_int_clamped()
-    shade = lightness + (14.0 * scatter(seed + piece + 911)).to_int_clamped()
-    petal(pen, cell, sides, height)
-    fill(pen, "hsl({tint} {saturation}% {shade}%)")
-    stroke(pen, "rgb(10 8 16 / 0.8)", line_width)
-  }
+fn cells_of(ring: Ring, pane: Pane) -> List<Cell> {
+  count = max((pane.to - pane.from + cents_per_arch / 2) / cents_per_arch, 1)
+  half_width = (angle_of(pane.to) - angle_of(pane.from)) / F64(2 * count)
+  List.filled_by(count, index => {
+    middle = angle_of(pane.from) + half_width * F64(2 * index + 1)
+    Cell { inner: ring.inner, outer: ring.outer, middle, half_width }
+  })
 }
 
-// Each piece's left and right sides, its height and its lightness.
-const pieces = [((-1.0, 0.0), 0.97, 46), ((0.0, 1.0), 0.97, 54), ((-0.5, 0.5), 0.6, 70)]
-
-fn petal(pen: Pen, cell: Cell, sides: (F64, F64), height: F64) {
-  (left, right) = sides
-  base = cell.point(0.0, 0.0)
+fn arch(pen: Pen, cell: Cell, width: F64, height: F64) {
   pen.begin_path()
-  pen.move_to(base.x, base.y)
-  curve(
-    pen,
-    cell.point(1.4 * left, 0.1 * height),
-    cell.point(1.25 * left, 0.78 * height),
-    cell.point(0.0, height),
+  pen.arc(
+    0,
+    0,
+    cell.inner,
+    cell.middle - cell.half_width * width,
+    cell.middle + cell.half_width * width,
   )
-  curve(pen, cell.point(1.25 * right, 0.78 * height), cell.point(1.4 * right, 0.1 * height), base)
+  (waist, shoulder) = (0.55 * height, 0.8 * height)
+  curve(pen, cell.point(width, waist), cell.point(0.8 * width, shoulder), cell.point(0.0, height))
+  curve(pen, cell.point(-0.8 * width, shoulder), cell.point(-width, waist), cell.point(-width, 0.0))
+}
+
+// Old glass is darkest beside its leading.
+fn shade_edges(pen: Pen, ring: Ring) {
+  shade = pen.create_radial_gradient(0, 0, ring.inner, 0, 0, ring.outer)
+  shade.add_color_stop(0, "rgb(20 4 30 / 0.5)")
+  shade.add_color_stop(0.4, "rgb(20 4 30 / 0)")
+  shade.add_color_stop(0.75, "rgb(20 4 30 / 0)")
+  shade.add_color_stop(1, "rgb(20 4 30 / 0.25)")
+  shapes.sector(pen, ring.inner, ring.outer, angle_of(0), angle_of(bowl.full_weight))
+  pen.fill_style = shade
+  pen.fill()
 }
 
 fn curve(pen: Pen, first: Point, second: Point, end: Point) {
   pen.bezier_curve_to(first.x, first.y, second.x, second.y, end.x, end.y)
-}
-
-// The light reaches exactly as far round as the voice has climbed.
-fn light_pane(pen: Pen, ring: Ring, pane: Pane, time: Time) {
-  reached = ring.voice.level.clamp(pane.from, pane.to)
-  dim(pen, ring, pane.from, reached, rings.light(pane, ring.voice, time))
-  dim(pen, ring, reached, pane.to, rings.light_ahead(ring.voice))
-}
-
-fn dim(pen: Pen, ring: Ring, from: Int, to: Int, brightness: F64) {
-  if from == to { return }
-  shapes.sector(pen, ring.inner, ring.outer, angle_of(from), angle_of(to))
-  pen.global_alpha = 1.0 - brightness * (0.45 + 0.55 * rings.youth(ring.voice).sqrt())
-  fill(pen, "#070614")
-  pen.global_alpha = 1
-}
-
-// A bright line marks the pitch that she's singing now.
-fn paint_note(pen: Pen, ring: Ring, time: Time) {
-  shapes.spoke(pen, ring.inner, ring.outer, angle_of(ring.voice.level))
-  pen.global_alpha = score.breath(time)
-  stroke(pen, "rgb(255 240 200 / 0.25)", 10.0)
-  stroke(pen, "#fff8e6", 3.5)
-  pen.global_alpha = 1
 }

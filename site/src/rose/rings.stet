@@ -1,12 +1,10 @@
-// Where each cook's ring lies, and how its panes are lit. The picture is 1000 units across, with
-// its origin in the middle.
+// Where each cook's ring lies, and how its panes are lit. The picture's edge has a radius of 500.
 import math { tau }
 import ../bowl
 import ../fading
 import ../score { Time }
 import ../voice { Pane, Voice }
 
-pub const size = 1000.0
 pub const hub_radius = 104.0
 const widest_radius = 436.0
 const growing_time = 1200
@@ -15,8 +13,8 @@ const growing_time = 1200
 pub const hues: List<Int> = [222, 350, 158, 22, 275, 192, 45]
 
 // How bright glass is, from 0 to 1, before its note and once its note has passed.
-pub const unlit = 0.2
-const afterglow = 0.48
+const unlit = 0.26
+const afterglow = 0.5
 
 pub data Ring { voice: Voice, inner: F64, outer: F64 }
 

@@ -4,7 +4,11 @@ import math { tau }
 
 pub type Pen = CanvasRenderingContext2D
 
+// The picture is this many units across, with its origin in the middle.
+pub const size = 1000.0
+
 pub const lead = "#0a0810"
+pub const gold = "#ecc873"
 
 pub data Point { x: F64, y: F64 }
 
@@ -12,6 +16,22 @@ pub const center = Point { x: 0.0, y: 0.0 }
 
 pub fn polar(radius: F64, angle: F64) -> Point {
   Point { x: radius * angle.cos(), y: radius * angle.sin() }
+}
+
+// Returns whether the canvas had to change, which wipes it.
+pub fn resize(pen: Pen, pixels: Int) -> Bool {
+  canvas = pen.canvas
+  if canvas.width == pixels and canvas.height == pixels { return false }
+  canvas.width = pixels
+  canvas.height = pixels
+  true
+}
+
+pub fn clear(pen: Pen) {
+  pixels = F64(pen.canvas.width)
+  pen.set_transform(pixels / size, 0, 0, pixels / size, pixels / 2.0, pixels / 2.0)
+  pen.clear_rect(-size / 2.0, -size / 2.0, size, size)
+  pen.line_join = :round
 }
 
 pub fn sector(pen: Pen, inner: F64, outer: F64, from: F64, to: F64) {

@@ -1,0 +1,33 @@
+// Lights the panes that are sounding, by darkening the others.
+import browser
+import ../score { Time }
+import ./rings { Ring, angle_of }
+import ./shapes { Pen, fill, stroke }
+
+// The light reaches exactly as far round as the voice has climbed.
+pub fn light_ring(pen: Pen, ring: Ring, time: Time) {
+  for pane in ring.voice.panes() {
+    reached = ring.voice.level.clamp(pane.from, pane.to)
+    dim(pen, ring, pane.from, reached, rings.light(pane, ring.voice, time))
+    dim(pen, ring, reached, pane.to, rings.light_ahead(ring.voice))
+  }
+
+  paint_note(pen, ring, time)
+}
+
+fn dim(pen: Pen, ring: Ring, from: Int, to: Int, brightness: F64) {
+  if from == to { return }
+  shapes.sector(pen, ring.inner, ring.outer, angle_of(from), angle_of(to))
+  pen.global_alpha = 1.0 - brightness * (0.45 + 0.55 * rings.youth(ring.voice).sqrt())
+  fill(pen, "#070614")
+  pen.global_alpha = 1
+}
+
+// A bright line marks the pitch that she's singing now.
+fn paint_note(pen: Pen, ring: Ring, time: Time) {
+  shapes.spoke(pen, ring.inner, ring.outer, angle_of(ring.voice.level))
+  pen.global_alpha = score.breath(time)
+  stroke(pen, "rgb(255 240 200 / 0.25)", 10.0)
+  stroke(pen, "#fff8e6", 3.5)
+  pen.global_alpha = 1
+}
