@@ -30,5 +30,20 @@ kbd {
 
 @media (hover: none) { kbd { display: none } }
 
-.volume { display: flex; gap: 0.5rem; align-items: center; color: var(--faint) }
+.volume { display: flex; height: 1.75rem; gap: 0.5rem; align-items: center; color: var(--faint) }
 .volume input { flex: 1; width: 0; min-width: 0; accent-color: var(--gold) }
+
+button.share {
+  justify-self: end;
+  height: 1.75rem;
+  min-height: 0;
+  padding: 0 0.6rem;
+  border: 0;
+  background: none;
+  color: var(--gold);
+  font-size: 0.95rem;
+}
+
+button.share:hover { text-decoration: underline }
+
+.address { overflow-wrap: anywhere; user-select: all }

@@ -2,6 +2,7 @@
 import icons { Icon }
 import ./audio/speaker
 import ./performance
+import ./sharing
 
 pub type Grip = space_bar | enter_key | pointer(Int)
 
@@ -70,10 +71,30 @@ pub view Controls() {
         on.input={speaker.set_volume(value)}
       />
     </label>
-    if speaker.is_unavailable {
-      <p role="alert">"This browser can't make the sound here, so the window plays in silence."</p>
-    }
+    if performance.round.author.who == :you { <ShareButton/> }
+    <Notices/>
   </div>
+}
+
+view ShareButton() {
+  <Button class="share" on.press={sharing.copy_link(performance.round.author.recipe)}>
+    <Icon name={icons.link}/>
+    if sharing.outcome == :copied { "Link copied" } else { "Copy a link to your recipe" }
+  </Button>
+}
+
+view Notices() {
+  if speaker.is_unavailable {
+    <p role="alert">"This browser can’t make the sound here, so the window plays in silence."</p>
+  }
+  if performance.is_link_broken and performance.stage == :waiting {
+    <p role="alert">"The recipe in this link doesn’t add up, so here is Agnes’s instead."</p>
+  }
+  if sharing.outcome is some(:refused(address)) {
+    <p role="alert">
+      "This browser wouldn’t copy it, so here it is: " <span class="address">{address}</span>
+    </p>
+  }
 }
 
 view PourButton(is_inviting: Bool) {

@@ -8,7 +8,7 @@ const names: List<Text> = [
   "Bronagh", "Junia", "Keziah", "Delphine", "Freya", "Petra", "Orla", "Vesna",
 ]
 
-pub type Who = relative | you
+pub type Who = relative | you | friend
 
 pub data Cook { generation: Int, recipe: Recipe, age: Age = 0, who: Who = :relative }
 
@@ -16,6 +16,7 @@ pub fn Cook.name(self) -> Text {
   match @who {
     :relative => names[(@generation - 1).floor_mod(names.size)]
     :you => "You"
+    :friend => "A friend"
   }
 }
 

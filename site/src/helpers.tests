@@ -1,4 +1,4 @@
-import test_tabs { BrowserTab, open_tab, wait }
+import test_tabs { BrowserTab, css, open_tab, wait }
 
 pub fn opened(address: Str = "/") -> BrowserTab {
   tab = open_tab(address)
@@ -21,3 +21,6 @@ pub fn pour(tab: BrowserTab, weights: [Int]) {
     wait(1.5s)
   }
 }
+
+// The lines of the recipe book.
+pub fn rows(tab: BrowserTab) -> List<Text> { tab.texts(css("tbody tr:has(.handful)")) }

@@ -1,5 +1,8 @@
 // The round that's being performed, and the clock that moves it on.
-import ./round { Round, first_recipe }
+import router
+import ./bowl { Recipe }
+import ./link
+import ./round { Round }
 
 // A longer gap means that the device was asleep, and there's no need to make all of it up.
 const longest_gap = 90_000
@@ -7,12 +10,15 @@ const longest_gap = 90_000
 pub type Stage = waiting | playing | paused
 
 pub var stage = Stage.waiting
-pub var round = Round(first_recipe, Random.below(1_000_000_000))
+pub var round = Round(Random.below(1_000_000_000), gift: linked_recipe())
+pub live is_link_broken = router.query("recipe") is not none and linked_recipe() is none
 
 // This changes whenever the sound should take a fresh copy of the round.
 pub var cue = 0
 
 var caught_up_at = Clock.monotonic()
+
+fn linked_recipe() -> Recipe? { link.parse(try router.query("recipe")) }
 
 pub fn play() {
   catch_up()

@@ -1,9 +1,7 @@
-import test_tabs { BrowserTab, css, wait }
-import ./helpers { listening, opened, pour }
+import test_tabs { css, wait }
+import ./helpers { listening, opened, pour, rows }
 
 with test_tabs
-
-fn rows(tab: BrowserTab) -> List<Text> { tab.texts(css("tbody tr:has(.handful)")) }
 
 test "the book starts with Agnes's measures" {
   expect rows(opened()) == ["Agnes 204 112 182 204 182 134 182 1200"]

@@ -9,7 +9,7 @@ import ./turn { Turn }
 import ./voice { Voice }
 
 // The Dorian scale in pure tuning, to the nearest cent: 9/8, 6/5, 4/3, 3/2, 5/3 and 9/5.
-pub const first_recipe: Recipe = bowl.recipe_of([204, 112, 182, 204, 182, 134])
+const first_recipe: Recipe = bowl.recipe_of([204, 112, 182, 204, 182, 134])
 
 pub type Round {
   pub readonly family: Family,
@@ -24,8 +24,14 @@ pub type Round {
   // The choir never pours its last handful without the listener.
   claim if @turn is some(turn) and @time >= score.last_start { turn.bowl.is_full() }
 
-pub fn Round.new(recipe: Recipe, seed: Int) -> Round {
-  founder = Cook { generation: 1, recipe }
+// The family begins with Agnes, unless a friend has sent a recipe.
+pub fn Round.new(seed: Int, gift: Recipe? = none) -> Round {
+  founder = Cook {
+    generation: 1,
+    recipe: gift else first_recipe,
+    who: if gift is none { :relative } else { :friend },
+  }
+
   Round { family: Family(founder), author: founder, rng: random.new(seed) }
 }
 

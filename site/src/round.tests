@@ -1,5 +1,5 @@
 fn round_after(milliseconds: Int) -> Round {
-  var round = Round(first_recipe, 1)
+  var round = Round(1)
   round.advance(milliseconds)
   round
 }

@@ -28,13 +28,22 @@ pub fn caption(round: Round) -> Caption {
 
 fn opening(cook: Cook) -> Caption {
   Caption {
-    title: "{cook.name()} never owned a scale",
-    text: "Her voice climbs by the weight of each handful. Seven fill the bowl, and bring her up an octave.",
+    title: if cook.who == :friend {
+      "A friend poured this for you"
+    } else {
+      "{cook.name()} never owned a scale"
+    },
+    text: "A voice climbs by the weight of each handful. Seven fill the bowl, and bring it up an octave.",
   }
 }
 
 fn inheritance(cook: Cook, author: Cook) -> Caption {
-  whose = if author.who == :you { "your" } else { "{author.name()}’s" }
+  whose = match author.who {
+    :relative => "{author.name()}’s"
+    :you => "your"
+    :friend => "your friend’s"
+  }
+
   gap = widest_gap(cook.recipe, author.recipe)
   Caption {
     title: "{cook.name()}, {descent(cook.generation - author.generation, whose)}",

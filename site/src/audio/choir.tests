@@ -1,11 +1,10 @@
 // These tests measure the samples that go to the speaker.
 import math { tau }
-import ../round { first_recipe }
 
 const rate = 16_000.0
 
 fn choir_at(milliseconds: Int) -> Choir {
-  var round = Round(first_recipe, 1)
+  var round = Round(1)
   round.advance(milliseconds)
   Choir(round, rate)
 }

@@ -1,7 +1,7 @@
 import ../round { Round }
 
 test "the rings lie edge to edge, and fill the window from its hub" {
-  var round = Round(round.first_recipe, 1)
+  var round = Round(1)
   round.advance(each(0, 14_500, 60_000, 200_000))
   rings = rings_of(round.voices())
   expect 300.0 < rings[0].outer <= widest_radius + 1e-9
@@ -10,7 +10,7 @@ test "the rings lie edge to edge, and fill the window from its hub" {
 }
 
 test "no ring jumps as one cook arrives and another leaves" {
-  var round = Round(round.first_recipe, 1)
+  var round = Round(1)
   round.advance(139_999)
   before = rings_of(round.voices())
   round.tick()
@@ -20,7 +20,7 @@ test "no ring jumps as one cook arrives and another leaves" {
 }
 
 test "the pane that's sounding is brightest, until the unison lights them all" {
-  var round = Round(round.first_recipe, 1)
+  var round = Round(1)
   round.advance(4000)
   second = round.voices()[0]
   expect light(second.panes()[0], second, round.time).is_near(afterglow, 1e-9)

@@ -1,0 +1,26 @@
+import test_tabs { css, role, wait }
+import ./helpers { listening, opened, pour, rows }
+
+with test_tabs
+
+test "the link to your recipe starts a friend's family with it" {
+  set_time_limit(120s)
+  tab = listening()
+  expect not tab.is_visible("Copy a link to your recipe")
+  pour(tab, [100, 200, 100, 200, 100, 260, 10])
+  wait(3s)
+  tab.click("Copy a link to your recipe")
+  expect tab.is_visible("Link copied")
+
+  address = "/?recipe=100-200-100-200-100-260-240"
+  expect tab.copied()?.ends_with(address) == true
+  tab.visit(address)
+  expect rows(tab) == ["A friend 100 200 100 200 100 260 240 1200"]
+  expect tab.texts(css("h2")) == ["A friend poured this for you"] and tab.count(role(:alert)) == 0
+}
+
+test "a broken link says so, and falls back on Agnes" {
+  tab = opened("/?recipe=100-200-100")
+  expect tab.has_text(role(:alert), "doesn’t add up")
+  expect rows(tab) == ["Agnes 204 112 182 204 182 134 182 1200"]
+}
