@@ -20,7 +20,7 @@ main {
   color: var(--flour);
   display: grid;
   grid-template-columns: 25rem minmax(0, 1fr);
-  grid-template-rows: auto auto auto 1fr;
+  grid-template-rows: auto auto auto 1fr auto;
   gap: 1.1rem 1.5rem;
   max-width: 105rem;
   min-height: 100dvh;
@@ -31,12 +31,15 @@ main {
 main > header { padding-top: clamp(1.25rem, 12vh - 4rem, 7rem) }
 main > header p { margin: 0.5rem 0 0; color: var(--faint) }
 
+main > footer { padding-bottom: clamp(1.25rem, 12vh - 4rem, 7rem); color: var(--faint); font-size: 0.9rem }
+
 h1 { margin: 0; font-size: 2.25rem; font-weight: 400; line-height: 1.1; letter-spacing: -0.01em }
 h1 em { color: var(--gold) }
 
-.caption { min-height: 6.6rem; padding-top: 1rem; border-top: 1px solid var(--line) }
+/* There is room for the longest caption, so that the buttons never move under a finger. */
+.caption { min-height: 7.75rem; padding-top: 1rem; border-top: 1px solid var(--line) }
 .caption > * { margin: 0; animation: appear 0.5s }
-.caption h2 { color: var(--gold); font-size: 1.4rem; font-style: italic; font-weight: 400 }
+.caption h2 { color: var(--gold); font-size: 1.4em; font-style: italic; font-weight: 400 }
 .caption p { margin-top: 0.3rem; line-height: 1.45 }
 
 @keyframes appear { from { opacity: 0 } }
@@ -67,11 +70,11 @@ main > * { z-index: 1 }
   top: 7.1cqmin;
   z-index: 1;
   margin: 0;
-  font-size: max(2.3cqmin, 0.7rem);
+  font-size: max(2.3cqmin, 0.65rem);
   font-variant-numeric: lining-nums tabular-nums;
 }
 
-main .recipe-book { align-self: start; margin-bottom: 1rem; border: 0; background: none; box-shadow: none }
+main .recipe-book { align-self: start; border: 0; background: none; box-shadow: none }
 .recipe-book table { width: 100%; min-width: 0; table-layout: fixed; background: none }
 .recipe-book :is(thead, tr, th, td) { border: 0; background: none; box-shadow: none }
 
@@ -86,19 +89,31 @@ main .recipe-book { align-self: start; margin-bottom: 1rem; border: 0; backgroun
 }
 
 .recipe-book thead th { border-bottom: 1px solid var(--line); font-style: italic }
-.recipe-book tr > :is(:first-child, :last-child) { width: 15% }
+.recipe-book tr > :first-child { width: 17% }
+.recipe-book tr > :last-child { width: 15% }
 .recipe-book tbody tr > :first-child { color: var(--flour) }
 .recipe-book tbody tr > :last-child { color: var(--gold) }
 
+.you { color: var(--gold); font-style: italic; font-weight: 700 }
 .handful { color: hsl(var(--hue) 40% 70%); transition: color 0.4s, text-shadow 0.4s }
 .handful.sounding { color: white; text-shadow: 0 0 0.4em hsl(var(--hue) 100% 65%), 0 0 1em hsl(var(--hue) 100% 55%) }
 
-@media (max-width: 52rem) {
+@media (min-width: 100rem) and (min-height: 58rem) {
+  html { font-size: 118% }
+}
+
+/* A phone on its side keeps the two columns, in smaller type. */
+@media (max-width: 60rem) and (orientation: landscape) {
+  html { font-size: 80% }
+}
+
+@media (max-width: 36rem), (orientation: portrait) {
+  html { font-size: min(100%, 4.1vw) }
   main { display: flex; flex-direction: column; gap: 0.75rem; max-width: 40rem; padding: 0 1rem }
   main > header { padding-top: 1.1rem; text-align: center }
   main > header p { font-size: 0.85rem }
   h1 { font-size: 1.75rem }
-  .rose { position: relative; height: min(100vw, 56svh); margin: -0.5rem -1rem }
-  .caption { min-height: 6.4rem; padding-top: 0; border: 0; text-align: center }
+  .rose { position: relative; height: min(100vw, 52svh); margin: -0.5rem -1rem }
+  .caption { min-height: 6.75rem; padding-top: 0; border: 0; text-align: center }
   main .recipe-book { align-self: stretch }
 }

@@ -21,6 +21,10 @@ view Page() {
     <Caption/>
     <Controls/>
     <RecipeBook/>
+    <footer>
+      "Each ring is a cook, and each pane is as wide as her handful. A full circle is an octave. "
+      "The gold studs keep the notes that the family is trying to remember."
+    </footer>
   </main>
 }
 

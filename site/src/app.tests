@@ -1,6 +1,6 @@
 import math { tau }
 import test_tabs { BrowserTab, TestColor, css, wait }
-import ./helpers { listening, pour }
+import ./helpers { listening, opened, pour }
 
 with test_tabs
 
@@ -91,4 +91,29 @@ test "a bowl that you walk away from is finished for you" {
   expect words(tab).starts_with("An old hand")
   wait(8s)
   expect words(tab) == "You make up the missing 150 grams, and 2 voices land on one pure note."
+}
+
+test "the page fits a phone, with the window and the button on screen together" {
+  tab = opened()
+  (width, height) = each((320, 640), (820, 390))
+  tab.resize(width, height)
+  button = tab.bounding_box("Hold to pour")
+  expect button.x + button.width <= F64(width) and button.y + button.height <= F64(height)
+  expect tab.bounding_box(css("#glass")).width > 300.0
+}
+
+test "the button stays under your finger as the caption changes" {
+  set_time_limit(120s)
+  tab = listening()
+  tab.resize(each(320, 1280), 700)
+  top = tab.bounding_box("Hold to pour").y
+  for _ in 0..3 {
+    wait(5.5s)
+    expect tab.bounding_box("Hold to pour").y == top
+  }
+}
+
+test "nothing that a person does at random breaks the page" {
+  set_time_limit(180s)
+  opened().run_random_steps(40)
 }

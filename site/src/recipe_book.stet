@@ -69,7 +69,7 @@ view Cell(entry: Entry, field: Text) {
         "·"
       }
     } else if field == "name" {
-      {entry.name}
+      <span class.you={entry.name == "You"}>{entry.name}</span>
     } else {
       "{entry.total}"
     }

@@ -9,6 +9,9 @@ test "the link to your recipe starts a friend's family with it" {
   expect not tab.is_visible("Copy a link to your recipe")
   pour(tab, [100, 200, 100, 200, 100, 260, 10])
   wait(3s)
+  tab.resize(320, 640)
+  button = tab.bounding_box("Copy a link to your recipe")
+  expect button.x + button.width <= 320.0
   tab.click("Copy a link to your recipe")
   expect tab.is_visible("Link copied")
 
