@@ -34,6 +34,15 @@ pub fn set_volume(percent: Int) {
 
 fn gain() -> F64 { (F64(@volume) / 100.0).powi(2) }
 
+// Once the echo has died away, a paused page needn't keep the audio thread busy.
+task rest {
+  run while performance.stage == :paused
+
+  await sleep(4s)
+  context = @audio else return
+  await context.suspend()
+}
+
 task sing {
   run while @audio is not none
 
