@@ -38,6 +38,9 @@ pub fn Round.new(seed: Int, gift: Recipe? = none) -> Round {
 // The youngest comes first.
 pub fn Round.voices(self) -> List<Voice> {
   claim result.size == @family.cooks.size + (if @turn is none { 0 } else { 1 })
+  claim every place, cook in @family.cooks {
+    result[result.size - @family.cooks.size + place] == Voice.of(cook, place, @time)
+  }
 
   // The closing unison is always perfect.
   claim if @time >= score.landing {
@@ -51,7 +54,7 @@ pub fn Round.voices(self) -> List<Voice> {
 }
 
 pub fn Round.press(edit self) {
-  claim @family == old @family
+  claim @family == old @family and @time == old @time
 
   if @time >= score.last_start {
     @is_listener_next = true
@@ -63,7 +66,7 @@ pub fn Round.press(edit self) {
 }
 
 pub fn Round.release(edit self) {
-  claim @family == old @family
+  claim @family == old @family and @time == old @time
 
   @is_listener_next = false
   if edit @turn is some(turn) { turn.release() }
@@ -76,6 +79,17 @@ pub fn Round.tick(edit self) {
     age = fading.older(cook.age)
     fading.is_gradual(cook.age, age)
       and (fading.loudness(age) == 0 or @family.cooks.has(Cook { ..cook, age }))
+  }
+
+  // No bowl is cut short. The music only moves forward, until its unison has rung out in full.
+  claim @time >= old @time or old @time == score.length - 1
+  claim if @time > score.last_start { @time == old @time + 1 }
+
+  // The listener's turn ends only by her joining the family, with the bowl that she poured.
+  claim if old @turn is some(turn) and (@turn is none or @time < old @time) {
+    any cook in @family.cooks {
+      cook.who == :you and cook.recipe.handfuls == turn.bowl.handfuls
+    }
   }
 
   @family.grow_older()

@@ -21,7 +21,7 @@ pub type Turn {
   // This is the time since the flour last started or stopped.
   elapsed: Int = 0,
 }
-  claim @elapsed >= 0
+  claim @elapsed >= 0 and @age <= oldest_age
   claim if @is_pouring { @bowl.handfuls_left() > 1 }
 
 // A turn begins with its first handful falling.

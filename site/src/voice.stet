@@ -28,6 +28,12 @@ pub data Pane { from: Int, to: Int }
 
 pub fn Voice.of(cook: Cook, place: Size, time: Time) -> Voice {
   claim result.handfuls == cook.recipe.handfuls and result.age == cook.age
+
+  // Well before the next beat, she has climbed by the whole weight of this handful.
+  claim if score.is_settled(time) {
+    result.level == edge(cook.recipe.handfuls, score.begun(time))
+  }
+
   claim if time >= score.landing { result.level == 1200 and not result.is_pouring }
 
   begun = score.begun(time)
