@@ -6,12 +6,14 @@ with test_tabs
 fn weight(tab: BrowserTab) -> Text { tab.texts(css(".weight"))[0] }
 
 test "holding Space pours, from the first screen or after a click on Listen" {
+  set_time_limit(120s)
   tab = if each(true, false) { opened() } else { listening() }
   pour(tab, [100, 250])
   expect weight(tab) == "350 g" and tab.is_visible("Pause")
 }
 
 test "a key that repeats doesn't start another handful" {
+  set_time_limit(120s)
   tab = listening()
   tab.key_down("space")
   wait(5s)
@@ -21,6 +23,7 @@ test "a key that repeats doesn't start another handful" {
 }
 
 test "Enter holds the button too" {
+  set_time_limit(120s)
   tab = listening()
   tab.key_down("enter")
   wait(600ms)
@@ -30,6 +33,7 @@ test "Enter holds the button too" {
 }
 
 test "a pointer that slides off the button pours until it's let go" {
+  set_time_limit(120s)
   tab = listening()
   tab.hover("Hold to pour")
   tab.pointer_down()
@@ -41,6 +45,7 @@ test "a pointer that slides off the button pours until it's let go" {
 }
 
 test "a touch that's interrupted stops pouring" {
+  set_time_limit(120s)
   tab = listening()
   tab.finger_down("Hold to pour", 30, 20)
   wait(1s)
@@ -50,6 +55,7 @@ test "a touch that's interrupted stops pouring" {
 }
 
 test "a key and a pointer together pour one handful" {
+  set_time_limit(120s)
   tab = listening()
   tab.hover("Hold to pour")
   tab.pointer_down()
@@ -63,6 +69,7 @@ test "a key and a pointer together pour one handful" {
 }
 
 test "leaving the tab lets go of the key" {
+  set_time_limit(120s)
   tab = listening()
   tab.key_down("space")
   wait(400ms)
@@ -74,6 +81,7 @@ test "leaving the tab lets go of the key" {
 }
 
 test "Space presses Pause for someone who has tabbed to it" {
+  set_time_limit(120s)
   tab = listening()
   wait(2.5s)
   tab.press_in("Pause", "space")

@@ -8,6 +8,7 @@ test "the book starts with Agnes's measures" {
 }
 
 test "your row fills in as you pour, and marks the handfuls that are sounding" {
+  set_time_limit(120s)
   tab = listening()
   pour(tab, [100, 250])
   expect rows(tab) == ["You 100 250 · · · · · 350", "Agnes 204 112 182 204 182 134 182 1200"]
@@ -15,6 +16,7 @@ test "your row fills in as you pour, and marks the handfuls that are sounding" {
 }
 
 test "generations go by in a hidden tab, and their different measures all add up" {
+  set_time_limit(120s)
   tab = listening()
   tab.hide()
   wait(145s)

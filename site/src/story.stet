@@ -68,13 +68,10 @@ fn widest_gap(a: Recipe, b: Recipe) -> Int {
 
 fn closing(round: Round) -> Caption {
   voices = round.voices()
+  heard = voices.count(voice => voice.loudness() > 0.0)
   missing = voices[0].handfuls[handful_count - 1]
   who = if round.turn is none { "{round.family.youngest().name()} makes" } else { "You make" }
-  ending = if voices.size == 1 {
-    "the bowl is full"
-  } else {
-    "{voices.size} voices land on one pure note"
-  }
+  ending = if heard == 1 { "the bowl is full" } else { "{heard} voices land on one pure note" }
 
   Caption {
     title: "The last handful, by feel",

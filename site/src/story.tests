@@ -8,3 +8,12 @@ test "a descendant is out by the widest gap between the bowls, not between two h
     "this is your recipe. On the way up, she’s as much as 24 grams out."
   )
 }
+
+test "a cook who fell silent during a slow turn isn't counted in the unison" {
+  var round = Round(1)
+  round.advance(126_000)
+  round.press()
+  round.release()
+  while round.time < score.landing { round.tick() }
+  expect round.voices().size == 11 and caption(round).text.contains("and 10 voices land")
+}

@@ -111,3 +111,16 @@ test "a paused choir falls silent and keeps its place" {
   _ = choir.record(400)
   expect peak(choir.record(400)) < 0.0001 and choir.round.time == 2400
 }
+
+test "a crowd of listeners, one after another, doesn't clip" {
+  var round = Round(1)
+  for _ in 0..1500 {
+    round.press()
+    round.advance(100)
+    round.release()
+  }
+
+  expect round.voices().size > 12
+  var choir = Choir(round, rate)
+  expect peak(choir.record(11_000)) < 1.0
+}
