@@ -76,6 +76,7 @@ test "leaving the tab lets go of the key" {
   tab.hide()
   wait(2s)
   tab.show()
+  tab.key_repeat("space")
   wait(1s)
   expect weight(tab) == "100 g"
 }

@@ -36,6 +36,19 @@ test "the choir grows to ten voices, and stays at that" {
   expect generations == [16, 15, 14, 13, 12, 11, 10, 9, 8, 7]
 }
 
+test "each cook learns from the one before her, so the mistakes add up" {
+  var round = round_after(0), furthest = 0
+  for _ in 0..40 {
+    taught = round.family.youngest().recipe.handfuls[1]
+    round.advance(14_000)
+    learned = round.family.youngest().recipe.handfuls[1]
+    expect (learned - taught).abs() <= 15
+    furthest = max(furthest, (learned - 112).abs())
+  }
+
+  expect furthest > 15
+}
+
 fn Round.pour(edit self, grams: Int) {
   @press()
   @advance(4 * grams)

@@ -59,9 +59,18 @@ test "every pane is lit in the unison" {
 }
 
 test "the studs are at the notes of the recipe that's being handed down" {
+  set_time_limit(120s)
   tab = opened("/?recipe=100-300-50-150-200-300-100")
   expect colors(tab, 387.0, [100, 400, 450, 600, 800, 1100, 1200]).all(is_lit)
   expect not colors(tab, 387.0, [50, 150, 200, 300, 702]).any(is_lit)
+
+  // They stay there once its author has gone, and the window has grown to its full size.
+  tab.click("Listen")
+  tab.hide()
+  wait(145s)
+  tab.show()
+  wait(500ms)
+  expect colors(tab, 482.0, [100, 400, 450, 600, 800, 1100, 1200]).all(is_lit)
 }
 
 test "the window grows a ring for each cook, but not while it's paused" {
