@@ -85,6 +85,9 @@ pub fn Round.tick(edit self) {
   claim @time >= old @time or old @time == score.length - 1
   claim if @time > score.last_start { @time == old @time + 1 }
 
+  // However the listener hurries it, the choir reaches each note before it goes on to the next.
+  claim if score.begun(@time) != score.begun(old @time) { score.is_settled(old @time) }
+
   // The listener's turn ends only by her joining the family, with the bowl that she poured.
   claim if old @turn is some(turn) and (@turn is none or @time < old @time) {
     any cook in @family.cooks {
