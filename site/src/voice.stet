@@ -88,4 +88,17 @@ pub fn Voice.panes(self) -> List<Pane> {
 spec fn edge(handfuls: [Int], count: Int) -> Int { handfuls[..count].sum() }
 
 // From 0 to 1.
-pub fn Voice.loudness(self) -> F64 { F64(fading.loudness(@age)) / F64(fading.full_loudness) }
+pub fn Voice.loudness(self) -> F64 {
+  claim 0.0 <= result <= 1.0
+  claim (1e6 * result - F64(fading.loudness(@age))).abs() <= 1e-6
+  claim if fading.loudness(@age) == 0 { result == 0.0 }
+
+  F64(fading.loudness(@age)) / F64(fading.full_loudness)
+}
+
+// The loudness that the sound is given never jumps, whatever else she does in that millisecond.
+pub proof fn never_caught_leaving(before: Voice, after: Voice) {
+  require after.age == fading.older(before.age)
+
+  claim -1e-9 <= before.loudness() - after.loudness() <= 0.000_015 + 1e-9
+}
