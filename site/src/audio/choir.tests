@@ -9,16 +9,31 @@ fn choir_at(milliseconds: Int) -> Choir {
   Choir(round, rate)
 }
 
-// The left channel. A block of 128 samples lasts eight milliseconds.
-fn Choir.record(edit self, milliseconds: Int) -> List<F64> {
+// A device with one speaker plays the average of the two channels.
+type Channel = left | right | mono
+
+fn heard(channel: Channel, left: F64, right: F64) -> F64 {
+  match channel {
+    :left => left
+    :right => right
+    :mono => (left + right) / 2.0
+  }
+}
+
+// A block of 128 samples lasts eight milliseconds.
+fn Choir.record(edit self, milliseconds: Int, channel: Channel) -> List<F64> {
   var samples = List<F64>(), block = List.filled(256, F32(0.0))
   for _ in 0..milliseconds / 8 {
     @fill(edit block)
-    for frame in 0..128 { samples.push(F64(block[2 * frame])) }
+    for frame in 0..128 {
+      samples.push(heard(channel, F64(block[2 * frame]), F64(block[2 * frame + 1])))
+    }
   }
 
   samples
 }
+
+fn Choir.sing_on(edit self, milliseconds: Int) { _ = @record(milliseconds, :mono) }
 
 // The pitch in cents above 264 Hz, by timing the wave as it rises through zero.
 fn pitch(samples: [F64]) -> F64 {
@@ -53,26 +68,30 @@ fn peak(samples: [F64]) -> F64 {
 }
 
 test "each note that's heard is the far edge of its pane, to a twentieth of a cent" {
+  channel = each(Channel.all)
   var choir = choir_at(1200)
   for pane in choir.round.voices()[0].panes() {
-    _ = choir.record(1200)
-    expect pitch(choir.record(304)).is_near(F64(pane.to), 0.05)
+    choir.sing_on(1200)
+    expect pitch(choir.record(304, channel)).is_near(F64(pane.to), 0.05)
   }
 }
 
 test "two cooks each sing their own note" {
+  // Agnes has drifted to the left by now, so she's softer on the right.
+  (channel, least) = each((Channel.left, 0.09), (Channel.right, 0.055), (Channel.mono, 0.09))
   var choir = choir_at(14_000 + 7000)
-  _ = choir.record(1100)
+  choir.sing_on(1100)
   voices = choir.round.voices()
-  samples = choir.record(680)
+  samples = choir.record(680, channel)
   expect (voices[0].level - voices[1].level).abs() > 10
-  for voice in voices { expect strength(samples, voice.level) > 0.09 }
+  for voice in voices { expect strength(samples, voice.level) > least }
 }
 
 test "the whole choir lands on one pure tone, and nobody cancels anybody" {
+  channel = each(Channel.all)
   var choir = choir_at(each(1, 4, 30) * 14_000 + 8000)
-  _ = choir.record(3400)
-  samples = choir.record(1000)
+  choir.sing_on(3400)
+  samples = choir.record(1000, channel)
   octave = strength(samples, 1200)
   expect octave * octave / 2.0 > 0.9999 * power(samples)
 
@@ -81,17 +100,19 @@ test "the whole choir lands on one pure tone, and nobody cancels anybody" {
 }
 
 test "a newcomer never cancels her grandmother on the low note" {
+  (channel, least) = each((Channel.left, 0.22), (Channel.right, 0.2), (Channel.mono, 0.22))
   var choir = choir_at(each(13_000..13_008))
-  _ = choir.record(1700)
-  expect strength(choir.record(500), 0) > 0.22
+  choir.sing_on(1700)
+  expect strength(choir.record(500, channel), 0) > least
 }
 
 test "flour hisses while it falls, and not after" {
+  channel = each(Channel.all)
   var choir = choir_at(1000)
-  _ = choir.record(500)
-  falling = choir.record(300)
-  _ = choir.record(600)
-  expect power(treble(falling)) > 20.0 * power(treble(choir.record(300)))
+  choir.sing_on(500)
+  falling = choir.record(300, channel)
+  choir.sing_on(600)
+  expect power(treble(falling)) > 20.0 * power(treble(choir.record(300, channel)))
 }
 
 fn treble(samples: [F64]) -> List<F64> {
@@ -99,20 +120,23 @@ fn treble(samples: [F64]) -> List<F64> {
 }
 
 test "a full choir never clips, and there's no click as its oldest voice goes" {
+  channel = each(Channel.all)
   var choir = choir_at(126_000)
-  expect 0.2 < peak(choir.record(12_000)) < 0.8
-  expect peak(treble(choir.record(3200))) < 0.025
+  expect 0.2 < peak(choir.record(12_000, channel)) < 0.8
+  expect peak(treble(choir.record(3200, channel))) < 0.025
 }
 
 test "a paused choir falls silent and keeps its place" {
+  channel = each(Channel.all)
   var choir = choir_at(2000)
-  _ = choir.record(400)
+  choir.sing_on(400)
   choir.follow(copy choir.round, false)
-  _ = choir.record(400)
-  expect peak(choir.record(400)) < 0.0001 and choir.round.time == 2400
+  choir.sing_on(400)
+  expect peak(choir.record(400, channel)) < 0.0001 and choir.round.time == 2400
 }
 
 test "a crowd of listeners, one after another, doesn't clip" {
+  channel = each(Channel.all)
   var round = Round(1)
   for _ in 0..1500 {
     round.press()
@@ -122,5 +146,5 @@ test "a crowd of listeners, one after another, doesn't clip" {
 
   expect round.voices().size > 12
   var choir = Choir(round, rate)
-  expect peak(choir.record(11_000)) < 1.0
+  expect peak(choir.record(11_000, channel)) < 1.0
 }
