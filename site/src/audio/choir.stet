@@ -24,6 +24,9 @@ pub type Choir {
 pub fn Choir.new(round: Round, sample_rate: F64) -> Choir { Choir { sample_rate, round } }
 
 pub fn Choir.follow(edit self, round: Round, is_singing: Bool) {
+  // It takes the page's round, and its tones carry on from where they were, so there's no click.
+  claim identical(self, Choir { ..old self, round, is_singing })
+
   @round = round
   @is_singing = is_singing
 }

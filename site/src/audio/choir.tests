@@ -1,5 +1,6 @@
 // These tests measure the samples that go to the speaker.
 import math { tau }
+import ../bowl
 
 const rate = 16_000.0
 
@@ -147,4 +148,87 @@ test "a crowd of listeners, one after another, doesn't clip" {
   expect round.voices().size > 12
   var choir = Choir(round, rate)
   expect peak(choir.record(11_000, channel)) < 1.0
+}
+
+// Holds the key for this many grams. As on the page, the choir is only told by `follow`.
+fn Choir.pour(edit self, grams: Int) {
+  var page = copy @round
+  page.press()
+  @follow(page, true)
+  @sing_on(4 * grams)
+
+  page.advance(4 * grams)
+  page.release()
+  @follow(page, true)
+}
+
+test "each handful that you pour is heard at its own weight, beside Agnes's" {
+  var choir = choir_at(0)
+  for (grams, yours, hers) in [(500, 500, 204), (100, 600, 316), (300, 900, 498)] {
+    choir.pour(grams)
+    choir.sing_on(1200)
+    samples = choir.record(1000, :mono)
+    expect strength(samples, yours).is_near(0.128, 0.003)
+    expect strength(samples, hers) > 0.1
+  }
+}
+
+test "following the page, when it's in step, doesn't change a sample" {
+  channel = each(Channel.all)
+  var left_alone = choir_at(14_000), following = choir_at(14_000)
+  for _ in 0..15 {
+    following.follow(left_alone.round, true)
+    expect following.record(1000, channel) == left_alone.record(1000, channel)
+  }
+}
+
+test "after a pause, the choir takes up the same note" {
+  var choir = choir_at(2000)
+  choir.follow(copy choir.round, false)
+  choir.sing_on(5000)
+  choir.follow(copy choir.round, true)
+  choir.sing_on(400)
+  expect pitch(choir.record(304, :mono)).is_near(204.0, 0.05)
+}
+
+test "the choir keeps time and tune when a block isn't a whole number of milliseconds" {
+  device_rate = each(44_100.0, 48_000.0)
+  var choir = Choir(Round(1), device_rate)
+
+  // `record` and `pitch` count in samples at `rate`, so this plays slower and lower to them.
+  stretch = device_rate / rate
+  choir.sing_on((11_600.0 * stretch).to_int_clamped())
+  samples = choir.record((1000.0 * stretch).to_int_clamped(), :mono)
+  expect (pitch(samples) + 1200.0 * stretch.log2()).is_near(1200.0, 0.05)
+  expect 12_594 <= choir.round.time <= 12_600
+}
+
+test "the first cook's note dies away on the fading curve, bowl after bowl, until she's gone" {
+  // The rest of the family descends from your pinches, and so leaves her high note to her.
+  var round = Round(1, gift: bowl.recipe_of([900, 30, 30, 30, 30, 30]))
+  for _ in 0..7 {
+    round.press()
+    round.release()
+  }
+
+  var age = 0
+  while age < 150_000 {
+    round.tick()
+    age += 1
+    for (time, note) in [(3600, 930), (6600, 990), (9600, 1050)] {
+      if round.time != time or round.turn is not none { continue }
+      var choir = Choir(round, rate)
+      choir.sing_on(200)
+      samples = tapered(choir.record(480, :mono))
+
+      // This is for the middle of the recording, less the 30 ms by which a tone's swell trails.
+      life_left = max(1.0 - F64(age + 200 + 480 / 2 - 30) / 140_000.0, 0.0)
+      expect strength(samples, note).is_near(0.13 * life_left * life_left, 0.000_02)
+    }
+  }
+}
+
+// Easing a recording in and out keeps its loud notes out of the measure of a faint one.
+fn tapered(samples: [F64]) -> List<F64> {
+  List.filled_by(samples.size, i => samples[i] * (1.0 - (tau * F64(i) / F64(samples.size)).cos()))
 }
