@@ -58,3 +58,9 @@ pub fn Bowl.level_after(self, count: Int) -> Int {
 
   @handfuls[..count].sum()
 }
+
+// It has all of the earlier bowl's handfuls, in the same order, and perhaps some more.
+pub spec fn Bowl.begins_with(self, earlier: Bowl) -> Bool {
+  count = earlier.handfuls.size
+  count <= @handfuls.size and @handfuls[..count] == earlier.handfuls
+}

@@ -42,6 +42,8 @@ pub fn Round.voices(self) -> List<Voice> {
     result[result.size - @family.cooks.size + place] == Voice.of(cook, place, @time)
   }
 
+  claim if @turn is some(turn) { result[0] == Voice.of_listener(turn, @time) }
+
   // The closing unison is always perfect.
   claim if @time >= score.landing {
     every voice in result { voice.level == 1200 }
@@ -53,8 +55,15 @@ pub fn Round.voices(self) -> List<Voice> {
   voices
 }
 
+// If the listener was having her turn, she still is, with every handful that she had poured.
+spec fn Round.continues_turn_of(self, earlier: Round) -> Bool {
+  before = earlier.turn else return true
+  @turn is some(turn) and turn.keeps(before)
+}
+
 pub fn Round.press(edit self) {
-  claim @family == old @family and @time == old @time
+  claim @family == old @family and @time == old @time and @author == old @author
+  claim @continues_turn_of(old self)
 
   if @time >= score.last_start {
     @is_listener_next = true
@@ -66,7 +75,8 @@ pub fn Round.press(edit self) {
 }
 
 pub fn Round.release(edit self) {
-  claim @family == old @family and @time == old @time
+  claim @family == old @family and @time == old @time and @author == old @author
+  claim @continues_turn_of(old self)
 
   @is_listener_next = false
   if edit @turn is some(turn) { turn.release() }
@@ -94,6 +104,8 @@ pub fn Round.tick(edit self) {
       cook.who == :you and cook.recipe.handfuls == turn.bowl.handfuls
     }
   }
+
+  claim if old @time < score.length - 1 { @continues_turn_of(old self) }
 
   @family.grow_older()
   if edit @turn is some(turn) { turn.tick() }

@@ -25,7 +25,12 @@ pub type Turn {
   claim if @is_pouring { @bowl.handfuls_left() > 1 }
 
 // A turn begins with its first handful falling.
-pub fn Turn.new(generation: Int) -> Turn { Turn { generation } }
+pub fn Turn.new(generation: Int) -> Turn {
+  claim result.bowl.handfuls.is_empty() and result.is_pouring and result.falling() == 0
+  claim result.generation == generation and result.age == 0 and not result.is_guided
+
+  Turn { generation }
+}
 
 // The grams that have fallen so far, of the handful that she's pouring.
 pub fn Turn.falling(self) -> Int { min(@elapsed / time_per_gram, @bowl.room()) }
@@ -34,21 +39,48 @@ pub fn Turn.begun(self) -> Int {
   @bowl.handfuls.size + (if @is_pouring { 1 } else { 0 })
 }
 
+// It's the same turn, and every handful that she had poured is still in her bowl.
+pub spec fn Turn.keeps(self, earlier: Turn) -> Bool {
+  @generation == earlier.generation and @bowl.begins_with(earlier.bowl)
+}
+
 // She's a cook like the others once her bowl is full.
 pub fn Turn.cook(self) -> Cook? {
   Cook { generation: @generation, recipe: try Recipe.of(@bowl), age: @age, who: :you }
 }
 
 pub fn Turn.press(edit self) {
+  // A press leaves her handfuls as they are, and only adds one if it's the seventh.
+  claim if old @bowl.handfuls.size == 6 {
+    @bowl.handfuls == old @bowl.handfuls + [1200 - old @bowl.weight()]
+  } else {
+    @bowl == old @bowl
+  }
+
+  // Flour starts to fall, or goes on falling, from her own hand.
+  claim @is_pouring == (@bowl.handfuls.size < 6) and not @is_guided
+  claim if @is_pouring {
+    @falling() == if old @is_pouring { old @falling() } else { 0 }
+  }
+
   @is_guided = false
   @start_handful()
 }
 
 pub fn Turn.release(edit self) {
+  // Letting go keeps her handfuls, and adds what has fallen, or a pinch if that's more.
+  claim if old @is_pouring and not old @is_guided {
+    @bowl.handfuls == old @bowl.handfuls + [max(old @falling(), 30)] and not @is_pouring
+  } else {
+    self == old self
+  }
+
   if @is_pouring and not @is_guided { @finish_handful() }
 }
 
 pub fn Turn.tick(edit self) {
+  claim @keeps(old self)
+
   if @age < oldest_age { @age = fading.older(@age) }
   if @bowl.is_full() { return }
 

@@ -52,6 +52,24 @@ pub fn Voice.of(cook: Cook, place: Size, time: Time) -> Voice {
 
 // The listener keeps her own time until the last handful, which she pours with everyone else.
 pub fn Voice.of_listener(turn: Turn, time: Time) -> Voice {
+  claim result.generation == turn.generation and result.age == turn.age
+
+  // Her panes are the handfuls in her bowl, and then the one that's falling.
+  claim if turn.is_pouring {
+    result.handfuls == turn.bowl.handfuls + [turn.falling()]
+  } else {
+    result.handfuls == turn.bowl.handfuls
+  }
+
+  // She sings the weight of all that has fallen. Her seventh handful waits for the choir's.
+  claim if not turn.bowl.is_full() {
+    result.level == result.handfuls.sum() and result.is_pouring == turn.is_pouring
+  }
+
+  claim if turn.bowl.is_full() and time <= score.last_start {
+    result.level == edge(turn.bowl.handfuls, 6)
+  }
+
   claim if turn.bowl.is_full() and time >= score.landing { result.level == 1200 }
 
   if turn.cook() is some(cook) and time >= score.last_start { return Voice.of(cook, 0, time) }
