@@ -42,6 +42,22 @@ test "holding during the unison makes you next" {
   expect title(tab) == "Your handful 2 of 7" and tab.texts(css(".weight")) == ["100 g"]
 }
 
+test "your granddaughter sings next if the key is still down from your seventh handful" {
+  set_time_limit(120s)
+  tab = listening()
+  pour(tab, [100, 200, 100, 200, 100, 250])
+  tab.key_down("space")
+  wait(2s)
+  tab.key_repeat("space")
+  expect title(tab) == "The last handful, by feel"
+  wait(2.5s)
+  tab.key_repeat("space")
+  wait(250ms)
+  expect title(tab) == "Maud, your granddaughter"
+  tab.key_up("space")
+  expect title(tab) == "Maud, your granddaughter"
+}
+
 test "a bowl that you walk away from is finished for you" {
   set_time_limit(120s)
   tab = listening()

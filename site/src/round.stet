@@ -17,12 +17,13 @@ pub type Round {
   pub readonly author: Cook,
   pub readonly time: Time = 0,
   pub readonly turn: Turn? = none,
-  // The listener is holding her key, but it's too late for her to join this bowl.
+  // The listener pressed her key too late to join this bowl, and is still holding it.
   pub readonly is_listener_next: Bool = false,
   rng: Rng,
 }
   // The choir never pours its last handful without the listener.
   claim if @turn is some(turn) and @time >= score.last_start { turn.bowl.is_full() }
+  claim if @is_listener_next { @time >= score.last_start }
 
 // The family begins with Agnes, unless a friend has sent a recipe.
 pub fn Round.new(seed: Int, gift: Recipe? = none) -> Round {
@@ -65,6 +66,11 @@ pub fn Round.press(edit self) {
   claim @family == old @family and @time == old @time and @author == old @author
   claim @continues_turn_of(old self)
 
+  // Only a fresh press asks for the next bowl. One that pours a handful, even her seventh, doesn't.
+  claim @is_listener_next == (@time >= score.last_start)
+  claim if @is_listener_next { @turn == old @turn } else { @turn is not none }
+  claim if old @turn is some(turn) and not turn.bowl.is_full() { not @is_listener_next }
+
   if @time >= score.last_start {
     @is_listener_next = true
   } else if edit @turn is some(turn) {
@@ -77,10 +83,14 @@ pub fn Round.press(edit self) {
 pub fn Round.release(edit self) {
   claim @family == old @family and @time == old @time and @author == old @author
   claim @continues_turn_of(old self)
+  claim not @is_listener_next and (@turn is none) == (old @turn is none)
 
   @is_listener_next = false
   if edit @turn is some(turn) { turn.release() }
 }
+
+// Whoever filled the latest bowl.
+spec fn Round.leader(self) -> Cook { @turn?.cook() else @family.cooks[0] }
 
 // Lets a millisecond pass.
 pub fn Round.tick(edit self) {
@@ -105,7 +115,24 @@ pub fn Round.tick(edit self) {
     }
   }
 
-  claim if old @time < score.length - 1 { @continues_turn_of(old self) }
+  spec is_new_bowl = old @time == score.length - 1
+  claim if is_new_bowl { @time == 0 } else { @continues_turn_of(old self) }
+
+  // The next bowl is hers if she asked for it, and time alone never gives her a turn.
+  claim @is_listener_next == (old @is_listener_next and not is_new_bowl)
+  claim (@turn is not none)
+    == if is_new_bowl { old @is_listener_next } else { old @turn is not none }
+
+  // Otherwise a granddaughter sings next, with a slightly different recipe from the last one
+  // poured.
+  claim if is_new_bowl and @turn is none {
+    child = @family.youngest()
+    taught = (old self).leader().recipe
+    child.who == :relative
+      and child.age == 0
+      and child.recipe != taught
+      and learning.is_close(child.recipe, taught)
+  }
 
   @family.grow_older()
   if edit @turn is some(turn) { turn.tick() }

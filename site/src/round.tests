@@ -103,6 +103,38 @@ test "a key that's held during the unison waits for the next bowl, and a tap doe
   expect tapped.turn is none and tapped.family.youngest().name() == "Ottilie"
 }
 
+test "a key that's still down from your seventh handful starts no new bowl" {
+  var round = round_after(0)
+
+  // The choir is either waiting for her, or still far behind.
+  rest = each(2000, 0)
+  for _ in 0..6 {
+    round.press()
+    round.release()
+    round.advance(rest)
+  }
+
+  round.press()
+  while round.time < score.landing { round.tick() }
+  round.advance(3400)
+  expect round.turn is none
+  expect round.family.cooks.map(cook => cook.name()) == ["Maud", "You", "Agnes"]
+
+  // Letting go of it at last changes nothing.
+  before = round.voices()
+  round.release()
+  expect round.voices() == before
+}
+
+test "a fresh press in your own unison pours the next bowl too" {
+  var round = round_after(0)
+  for grams in [400, 50, 50, 50, 400, 50, 0] { round.pour(grams) }
+  round.press()
+  round.advance(score.length - round.time + 400)
+  expect round.levels() == [100, 0, 0]
+  expect round.family.cooks.map(cook => cook.name()) == ["You", "Agnes"]
+}
+
 type Gesture = press | release | wait(u8)
 
 test "whatever you do, every voice only climbs, and the round comes to its unison" (
