@@ -30,6 +30,14 @@ pub fn Family.new(founder: Cook) -> Family { Family { cooks: [founder] } }
 
 pub fn Family.youngest(self) -> Cook { @cooks[0] }
 
+// The cook is here, older by `elapsed` milliseconds, unless that has made her silent.
+pub spec fn Family.keeps(self, cook: Cook, elapsed: Int) -> Bool {
+  require elapsed >= 0
+
+  age = min(cook.age + elapsed, fading.lifetime)
+  fading.loudness(age) == 0 or @cooks.has(Cook { ..cook, age })
+}
+
 pub fn Family.grow_older(edit self) {
   claim @cooks == (old @cooks).map(cook => Cook { ..cook, age: fading.older(cook.age) })
 

@@ -111,12 +111,20 @@ pub fn Round.tick(edit self) {
   // The listener's turn ends only by her joining the family, with the bowl that she poured.
   claim if old @turn is some(turn) and (@turn is none or @time < old @time) {
     any cook in @family.cooks {
-      cook.who == :you and cook.recipe.handfuls == turn.bowl.handfuls
+      cook.who == :you
+        and cook.recipe.handfuls == turn.bowl.handfuls
+        and cook.generation == turn.generation
+        and turn.age <= cook.age <= turn.age + 1
     }
   }
 
   spec is_new_bowl = old @time == score.length - 1
   claim if is_new_bowl { @time == 0 } else { @continues_turn_of(old self) }
+
+  // She fades no faster than the others.
+  claim if old @turn is some(before) and @turn is some(turn) and not is_new_bowl {
+    before.age <= turn.age <= before.age + 1
+  }
 
   // The next bowl is hers if she asked for it, and time alone never gives her a turn.
   claim @is_listener_next == (old @is_listener_next and not is_new_bowl)
@@ -140,7 +148,59 @@ pub fn Round.tick(edit self) {
 }
 
 pub fn Round.advance(edit self, milliseconds: Int) {
-  for _ in 0..milliseconds { @tick() }
+  // It's that many ticks and nothing else, so all that's claimed of a tick holds on the way.
+  claim identical(self, after_ticks(old self, milliseconds))
+
+  // Each cook is older by just that long, and is still there unless she has faded to silence.
+  spec elapsed = max(milliseconds, 0)
+  claim every cook in old @family.cooks { @family.keeps(cook, elapsed) }
+
+  // The music keeps strict time unless it's following the listener, which the unison never does.
+  claim if old @turn is none and not old @is_listener_next {
+    @turn is none and @time == (old @time + elapsed) % score.length
+  }
+
+  claim if score.last_start <= old @time < score.length - elapsed { @time == old @time + elapsed }
+
+  // Her handfuls are still in her bowl, or in the family with her, for over two minutes.
+  claim if old @turn is some(turn) and elapsed <= 130_000 { @remembers(turn, elapsed) }
+
+  for passed in 0..milliseconds {
+    invariant identical(self, after_ticks(old self, passed))
+    invariant every cook in old @family.cooks { @family.keeps(cook, passed) }
+    invariant if old @turn is none and not old @is_listener_next {
+      @turn is none and not @is_listener_next and @time == (old @time + passed) % score.length
+    }
+
+    invariant if score.last_start <= old @time < score.length - passed {
+      @time == old @time + passed
+    }
+
+    invariant if old @turn is some(turn) and passed <= 130_000 { @remembers(turn, passed) }
+
+    @tick()
+  }
+}
+
+// That turn, from `elapsed` milliseconds ago, is still going on or has made her one of the family.
+spec fn Round.remembers(self, earlier: Turn, elapsed: Int) -> Bool {
+  oldest = earlier.age + elapsed
+  (@turn is some(turn) and turn.keeps(earlier) and turn.age <= oldest)
+    or any cook in @family.cooks {
+      cook.who == :you
+        and cook.generation == earlier.generation
+        and cook.recipe.begins_with(earlier.bowl)
+        and cook.age <= oldest
+    }
+}
+
+spec fn after_ticks(round: Round, count: Int) -> Round {
+  if count <= 0 { round } else { after_tick(after_ticks(round, count - 1)) }
+}
+
+fn after_tick(take round: Round) -> Round {
+  round.tick()
+  round
 }
 
 // During the listener's turn, the choir hurries if she's ahead and holds its note if she's behind.
