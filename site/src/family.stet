@@ -25,6 +25,9 @@ pub fn Cook.is_heard(self) -> Bool { fading.loudness(@age) > 0 }
 // The youngest cook comes first.
 pub type Family { pub readonly cooks: List<Cook> }
   claim not @cooks.is_empty()
+  claim every elder in 0..@cooks.size {
+    every younger in 0..elder { @cooks[younger].generation > @cooks[elder].generation }
+  }
 
 pub fn Family.new(founder: Cook) -> Family { Family { cooks: [founder] } }
 
@@ -46,6 +49,9 @@ pub fn Family.grow_older(edit self) {
 
 // Only those who have already faded to silence make way for a newcomer.
 pub fn Family.welcome(edit self, newcomer: Cook) {
+  proved require newcomer.generation > @cooks[0].generation
+
+  claim @cooks == [newcomer] + (old @cooks).filter(cook => cook.is_heard())
   claim @cooks[0] == newcomer
   claim every cook in old @cooks {
     if fading.loudness(cook.age) > 0 { @cooks.has(cook) }

@@ -24,6 +24,7 @@ pub type Round {
   // The choir never pours its last handful without the listener.
   claim if @turn is some(turn) and @time >= score.last_start { turn.bowl.is_full() }
   claim if @is_listener_next { @time >= score.last_start }
+  claim if @turn is some(turn) { turn.generation == @family.cooks[0].generation + 1 }
 
 // The family begins with Agnes, unless a friend has sent a recipe.
 pub fn Round.new(seed: Int, gift: Recipe? = none) -> Round {
@@ -44,6 +45,11 @@ pub fn Round.voices(self) -> List<Voice> {
   }
 
   claim if @turn is some(turn) { result[0] == Voice.of_listener(turn, @time) }
+
+  // No two share a generation, which is how the sound and the window tell them apart.
+  claim every elder in 0..result.size {
+    every younger in 0..elder { result[younger].generation > result[elder].generation }
+  }
 
   // The closing unison is always perfect.
   claim if @time >= score.landing {

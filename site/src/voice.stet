@@ -28,6 +28,7 @@ pub data Pane { from: Int, to: Int }
 
 pub fn Voice.of(cook: Cook, place: Size, time: Time) -> Voice {
   claim result.handfuls == cook.recipe.handfuls and result.age == cook.age
+  claim result.generation == cook.generation and result.begun == score.begun(time)
 
   // Well before the next beat, she has climbed by the whole weight of this handful.
   claim if score.is_settled(time) {
