@@ -111,6 +111,13 @@ pub fn Round.tick(edit self) {
   claim @time >= old @time or old @time == score.length - 1
   claim if @time > score.last_start { @time == old @time + 1 }
 
+  // The music only waits for a bowl that isn't full, and that bowl is always nearer to being so.
+  claim if old @turn is some(before) and not before.bowl.is_full() {
+    @turn is some(turn) and (turn.bowl.is_full() or turn.time_to_fill() < before.time_to_fill())
+  } else {
+    @time != old @time
+  }
+
   // However the listener hurries it, the choir reaches each note before it goes on to the next.
   claim if score.begun(@time) != score.begun(old @time) { score.is_settled(old @time) }
 

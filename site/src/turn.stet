@@ -81,6 +81,9 @@ pub fn Turn.release(edit self) {
 pub fn Turn.tick(edit self) {
   claim @keeps(old self)
 
+  // Left alone, every bowl is finished.
+  claim @bowl.is_full() or @time_to_fill() < (old self).time_to_fill()
+
   if @age < oldest_age { @age = fading.older(@age) }
   if @bowl.is_full() { return }
 
@@ -91,6 +94,23 @@ pub fn Turn.tick(edit self) {
     @is_guided = true
     @start_handful()
   }
+}
+
+// If she does nothing more, her bowl is full within this many milliseconds.
+pub spec fn Turn.time_to_fill(self) -> Int {
+  claim @bowl.is_full() or 0 < result <= 18_000
+
+  // Each handful may stop partway through a gram.
+  pouring = time_per_gram * (bowl.full_weight - @bowl.weight() + @bowl.handfuls_left())
+  resting = guided_patience * (bowl.handful_count - @begun())
+  before_help = if @is_guided { 0 } else { patience - guided_patience }
+  longest_step = if @is_pouring {
+    time_per_gram * @bowl.room()
+  } else {
+    before_help + guided_patience
+  }
+
+  pouring + resting + before_help - min(@elapsed, longest_step - 1)
 }
 
 // The weight at which the flour stops by itself.
