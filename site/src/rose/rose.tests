@@ -1,7 +1,7 @@
 // These tests read the window back from the canvas's pixels.
 import math { tau }
 import test_tabs { BrowserTab, TestColor, css, wait }
-import ../helpers { listening, opened, pour }
+import ../helpers { listening, opened, pour, rows }
 
 with test_tabs
 
@@ -46,6 +46,119 @@ test "your ring shows your own handfuls, outside your grandmother's" {
   expect colors(tab, 330.0, [17, 383, 417, 683]).map(tint) == ["blue", "blue", "red", "red"]
   expect is_lit_between(tab, 170.0, 204, 316)
   expect colors(tab, 170.0, [187, 223, 297, 331]).map(tint) == ["blue", "red", "red", "green"]
+}
+
+// At twice the usual sharpness, even the finest line covers whole pixels.
+fn listening_closely() -> BrowserTab {
+  tab = listening()
+  tab.resize(1280, 800, pixel_ratio: 2.0)
+  tab
+}
+
+// Lets time pass unseen, and then pauses the page to show that exact moment.
+fn look_after(tab: BrowserTab, time: Duration) {
+  if tab.is_visible("Listen") { tab.click("Listen") }
+  tab.hide()
+  wait(time)
+  tab.show()
+  tab.click("Pause")
+  wait(500ms)
+}
+
+// How many cents a distance along this circle spans.
+fn cents_along(radius: F64, distance: F64) -> Int {
+  (1200.0 * distance / (tau * radius)).ceil().to_int_clamped()
+}
+
+// Whether a thin white line crosses the circle at this pitch.
+fn is_note_at(tab: BrowserTab, radius: F64, cents: Int) -> Bool {
+  beside = cents_along(radius, 3.0)
+  across = colors(tab, radius, [cents - beside, cents, cents + beside])
+  across.map(color => min(color.r, min(color.g, color.b)) > 220) == [false, true, false]
+}
+
+test "the bright line is at the pitch that she's singing, as she slides and as she holds it" {
+  set_time_limit(120s)
+  tab = listening_closely()
+  for (time, cents) in [(1s, 0), (606ms, 102), (894ms, 204), (6s, 884), (2s, 1109)] {
+    look_after(tab, time)
+    expect is_note_at(tab, 130.0, cents) and is_note_at(tab, 310.0, cents)
+  }
+}
+
+test "your bright line is at your own note, and Agnes's at hers" {
+  set_time_limit(120s)
+  tab = listening_closely()
+  pour(tab, [400, 300])
+  expect is_note_at(tab, 330.0, 700) and not is_note_at(tab, 330.0, 316)
+  expect is_note_at(tab, 170.0, 316) and not is_note_at(tab, 170.0, 700)
+}
+
+// The middle of each of ten rings, youngest first, this many seconds into a bowl.
+fn middles_of_ten_rings(seconds: F64) -> List<F64> {
+  shares = List.filled_by(10, place => (1.0 - (seconds + 14.0 * F64(place)) / 140.0).pow(0.8))
+  scale = (436.0 - 104.0) / shares.sum()
+  List.filled_by(10, place => 436.0 - scale * (shares[..place].sum() + shares[place] / 2.0))
+}
+
+// Old glass is very dim, so this takes off the color of the night that dims it.
+fn undimmed(color: TestColor) -> (F64, F64, F64) {
+  (F64(color.r - 7), F64(color.g - 6), F64(color.b - 20))
+}
+
+fn vividness(color: TestColor) -> Int {
+  (red, green, blue) = undimmed(color)
+  (red.abs() + green.abs() + blue.abs()).to_int_clamped()
+}
+
+// How well a color matches a hue, which is in degrees.
+fn likeness(color: TestColor, hue: Int) -> F64 {
+  (red, green, blue) = undimmed(color)
+  angle = tau * F64(hue) / 360.0
+  red * angle.cos() + green * (angle - tau / 3.0).cos() + blue * (angle + tau / 3.0).cos()
+}
+
+// The glass just to one side of an edge. It looks in three places, since one may be an arch's lead.
+fn glass_beside(tab: BrowserTab, radius: F64, edge: Int, side: Int) -> TestColor {
+  pitches = [6.0, 8.0, 10.0].map(distance => edge + side * cents_along(radius, distance))
+  colors(tab, radius, pitches).max_by(vividness) else panic("there are three colors")
+}
+
+// Each pane ends in lead at its note, where the next one's color starts. The cook is singing the
+// note of handful `sung`, so her bright line covers that lead.
+fn expect_ring(tab: BrowserTab, radius: F64, handfuls: [Int], sung: Int) {
+  for count in 1..=7 {
+    edge = handfuls[..count].sum()
+    if count == sung {
+      expect is_note_at(tab, radius, edge)
+    } else {
+      expect vividness(colors(tab, radius, [edge])[0]) < 10
+    }
+
+    (hue, next_hue) = (rings.hues[count - 1], rings.hues[count % 7])
+    (before, after) = (glass_beside(tab, radius, edge, -1), glass_beside(tab, radius, edge, 1))
+    expect likeness(before, hue) > likeness(before, next_hue)
+    expect likeness(after, next_hue) > likeness(after, hue)
+  }
+}
+
+test "a full window shows each cook's own panes and note, before and after its oldest leaves" {
+  set_time_limit(240s)
+  tab = listening_closely()
+
+  // The first two windows have rings of the same sizes, so a stale picture would seem to fit.
+  for (time, oldest, seconds, sung) in [
+    (128.5s, "Agnes", 2.5, 1),
+    (14s, "Ottilie", 2.5, 1),
+    (15.5s, "Maud", 4.0, 2),
+  ] {
+    look_after(tab, time)
+    book = rows(tab)
+    expect book.size == 10 and book[9].starts_with(oldest)
+    for place, radius in middles_of_ten_rings(seconds) {
+      expect_ring(tab, radius, book[place].words().list().filter_map(word => word.to_int()), sung)
+    }
+  }
 }
 
 test "every pane is lit in the unison" {
