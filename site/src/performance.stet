@@ -21,23 +21,32 @@ var caught_up_at = Clock.monotonic()
 fn linked_recipe() -> Recipe? { link.parse(try router.query("recipe")) }
 
 pub fn play() {
+  claim @cue != old @cue and @stage == :playing
+
   catch_up()
   @stage = :playing
   @cue += 1
 }
 
 pub fn pause() {
+  claim @cue != old @cue and @stage == :paused
+
   catch_up()
   @stage = :paused
   @cue += 1
 }
 
 pub fn press() {
+  claim @cue != old @cue and @stage == :playing
+
   play()
   @round.press()
 }
 
 pub fn release() {
+  // Without a cue, her voice would go on climbing past her pane.
+  claim @cue != old @cue
+
   catch_up()
   @round.release()
   @cue += 1
