@@ -1,0 +1,116 @@
+"""Serves a built site on the loopback address, and drives it in a real Chromium."""
+import contextlib
+import functools
+import http.server
+import json
+import os
+import shutil
+import signal
+import subprocess
+import tempfile
+import threading
+
+
+class Tab:
+    """Speaks the DevTools protocol, whose messages are JSON and end with a zero byte."""
+
+    def __init__(self, process, address):
+        self.process = process
+        self.address = address
+        self.unread = b""
+        self.last_id = 0
+        self.session = {}
+        target = self.call("Target.createTarget", url="about:blank")
+        self.session = self.call("Target.attachToTarget", flatten=True, **target)
+        self.call("Page.enable")
+
+    def call(self, method, **params):
+        self.last_id += 1
+        request = {"id": self.last_id, "method": method, "params": params, **self.session}
+        self.process.stdin.write(json.dumps(request).encode() + b"\0")
+        self.process.stdin.flush()
+        while (reply := self.next_message()).get("id") != self.last_id:
+            pass
+        if "error" in reply:
+            raise RuntimeError(f"{method}: {reply['error']}")
+        return reply["result"]
+
+    def next_message(self):
+        while b"\0" not in self.unread:
+            more = self.process.stdout.read1()
+            if not more:
+                raise RuntimeError("Chromium has stopped")
+            self.unread += more
+        message, self.unread = self.unread.split(b"\0", 1)
+        return json.loads(message)
+
+    def evaluate(self, expression):
+        reply = self.call("Runtime.evaluate", expression=expression, returnByValue=True)
+        if "exceptionDetails" in reply:
+            raise RuntimeError(f"{expression}: {reply['result']}")
+        return reply["result"].get("value")
+
+    def load(self, first_script):
+        self.call("Page.addScriptToEvaluateOnNewDocument", source=first_script)
+        self.call("Page.navigate", url=self.address)
+
+    # These count as a person's own keys, which a browser needs before it allows sound.
+    def key_down(self, key):
+        self.call("Input.dispatchKeyEvent", type="keyDown", **key)
+
+    def key_up(self, key):
+        self.call("Input.dispatchKeyEvent", type="keyUp", **key)
+
+    def press_in(self, selector, key):
+        self.evaluate(f"document.querySelector({json.dumps(selector)}).focus()")
+        self.key_down(key)
+        self.key_up(key)
+
+
+def find_chromium():
+    names = [os.environ.get("CHROME"), os.environ.get("CHROME_PATH")]
+    names += ["chrome-headless-shell", "chromium", "chromium-browser", "google-chrome"]
+    for name in names:
+        if name and shutil.which(name):
+            return name
+    raise RuntimeError("Chromium isn't on PATH, and CHROME_PATH doesn't name it")
+
+
+class QuietFiles(http.server.SimpleHTTPRequestHandler):
+    def log_message(self, *_):
+        pass
+
+
+@contextlib.contextmanager
+def open_tab(site):
+    files = functools.partial(QuietFiles, directory=site)
+    server = http.server.ThreadingHTTPServer(("127.0.0.1", 0), files)
+    threading.Thread(target=server.serve_forever, daemon=True).start()
+
+    with tempfile.TemporaryDirectory(ignore_cleanup_errors=True) as profile:
+        command = [
+            find_chromium(),
+            "--headless",
+            "--mute-audio",
+            "--remote-debugging-pipe",
+            "--disable-background-networking",
+            "--autoplay-policy=document-user-activation-required",
+            "--window-size=500,700",
+            f"--user-data-dir={profile}",
+        ]
+        if os.environ.get("STET_NO_BROWSER_SANDBOX") == "1":
+            command.append("--no-sandbox")
+
+        # Chromium reads requests from descriptor 3, and replies on 4. It quits if they're closed.
+        process = subprocess.Popen(
+            ["sh", "-c", 'exec "$@" 3<&0 4>&1 </dev/null >/dev/null 2>&1', "sh", *command],
+            stdin=subprocess.PIPE,
+            stdout=subprocess.PIPE,
+            start_new_session=True,
+        )
+        try:
+            yield Tab(process, f"http://127.0.0.1:{server.server_port}/")
+        finally:
+            os.killpg(process.pid, signal.SIGKILL)
+            process.wait()
+            server.shutdown()
