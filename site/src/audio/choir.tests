@@ -1,6 +1,7 @@
 // These tests measure the samples that go to the speaker.
 import math { tau }
 import ../bowl
+import ../family { Cook }
 
 const rate = 16_000.0
 
@@ -231,4 +232,45 @@ test "the first cook's note dies away on the fading curve, bowl after bowl, unti
 // Easing a recording in and out keeps its loud notes out of the measure of a faint one.
 fn tapered(samples: [F64]) -> List<F64> {
   List.filled_by(samples.size, i => samples[i] * (1.0 - (tau * F64(i) / F64(samples.size)).cos()))
+}
+
+test "a sliding voice is within five cents of the flour that has fallen" {
+  // Her first handful is half poured at 1606, which is the middle of the recording.
+  var choir = choir_at(1006)
+  choir.sing_on(520)
+  samples = tapered(choir.record(160, :mono))
+  expect strength(samples, 102) > max(strength(samples, 92), strength(samples, 112))
+}
+
+// A quarter of a second of one voice by itself, once it has swelled.
+fn solo(voice: Voice, channel: Channel) -> List<F64> {
+  var choir = choir_at(0), block = List.filled(8000, F32(0.0))
+  for _ in 0..3 {
+    block.fill(0.0)
+    choir.sing([voice], Blend { seconds: 0.25, gain: 1.0, unison: 0.0 }, edit block)
+  }
+
+  List.filled_by(4000, frame => heard(channel, F64(block[2 * frame]), F64(block[2 * frame + 1])))
+}
+
+fn aged(generation: Int, seconds: Int) -> Cook {
+  Cook { generation, recipe: Round(1).author.recipe, age: 1000 * seconds }
+}
+
+test "an old voice sings the edges of her panes as exactly as a young one" {
+  cook = aged(1, each(20, 50, 80, 110, 139))
+  for handful in 0..7 {
+    voice = Voice.of(cook, 9, 2500 + 1500 * handful)
+    expect pitch(solo(voice, :mono)).is_near(F64(voice.panes()[handful].to), 0.05)
+  }
+}
+
+test "an old voice fades gradually in each ear, whichever side she drifts to" {
+  (generation, channel) = (each(1, 2), each(Channel.left, Channel.right))
+  levels = List.filled_by(141, seconds => {
+    strength(tapered(solo(Voice.of(aged(generation, seconds), 0, 2500), channel)), 204)
+  })
+
+  for seconds in 14..140 { expect 0.0 < levels[seconds] - levels[seconds + 1] < 0.02 }
+  expect levels[140] == 0.0
 }
