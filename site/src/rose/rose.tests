@@ -86,6 +86,13 @@ test "the bright line is at the pitch that she's singing, as she slides and as s
   }
 }
 
+test "a pane is lit only as far as her voice has climbed" {
+  set_time_limit(120s)
+  tab = listening()
+  look_after(tab, 1606ms)
+  expect is_lit_between(tab, 215.0, 0, 102)
+}
+
 test "your bright line is at your own note, and Agnes's at hers" {
   set_time_limit(120s)
   tab = listening_closely()
@@ -100,6 +107,8 @@ fn middles_of_ten_rings(seconds: F64) -> List<F64> {
   scale = (436.0 - 104.0) / shares.sum()
   List.filled_by(10, place => 436.0 - scale * (shares[..place].sum() + shares[place] / 2.0))
 }
+
+fn weights_in(row: Str) -> List<Int> { row.words().list().filter_map(word => word.to_int()) }
 
 // Old glass is very dim, so this takes off the color of the night that dims it.
 fn undimmed(color: TestColor) -> (F64, F64, F64) {
@@ -142,6 +151,28 @@ fn expect_ring(tab: BrowserTab, radius: F64, handfuls: [Int], sung: Int) {
   }
 }
 
+test "in a full window, each ring's pane is brightest while it sounds" {
+  set_time_limit(240s)
+  tab = listening_closely()
+
+  // These are before the second handful, on its note, and on the next one.
+  var brightness = List<List<Int>>()
+  for (time, seconds) in [(142.5s, 2.5), (1.5s, 4.0), (1.5s, 5.5)] {
+    look_after(tab, time)
+    (book, middles) = (rows(tab), middles_of_ten_rings(seconds))
+    brightness.push(List.filled_by(10, place => {
+      handfuls = weights_in(book[place])
+      across = List.filled_by(9, i => handfuls[0] + handfuls[1] * (i + 1) / 10)
+      colors(tab, middles[place], across).sum(vividness)
+    }))
+  }
+
+  [ahead, sounding, passed] = brightness else panic("it looked three times")
+  for place in 0..10 {
+    expect sounding[place] > 3 * max(ahead[place], passed[place]) / 2
+  }
+}
+
 test "a full window shows each cook's own panes and note, before and after its oldest leaves" {
   set_time_limit(240s)
   tab = listening_closely()
@@ -156,7 +187,7 @@ test "a full window shows each cook's own panes and note, before and after its o
     book = rows(tab)
     expect book.size == 10 and book[9].starts_with(oldest)
     for place, radius in middles_of_ten_rings(seconds) {
-      expect_ring(tab, radius, book[place].words().list().filter_map(word => word.to_int()), sung)
+      expect_ring(tab, radius, weights_in(book[place]), sung)
     }
   }
 }
