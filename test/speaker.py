@@ -146,7 +146,16 @@ def check_volume(tab):
 def check_unison(tab):
     for _ in range(3):
         tab.press_in("#pour", SPACE)
-    wait_to_hear(tab, "the bowl closes on one pure octave", Sound.is_pure_octave)
+
+    # The sound's clock stalls, as it may when headphones are plugged in, and has to catch up.
+    tab.evaluate("microphone.context.suspend()")
+    time.sleep(2.5)
+    tab.evaluate("microphone.context.resume()")
+    wait_to_hear(
+        tab,
+        "the bowl closes on one pure octave, while the window shows it full",
+        lambda sound: sound.is_pure_octave() and weight(tab) == 1200,
+    )
 
 
 def check_page(sample_rate):
