@@ -91,6 +91,11 @@ pub fn Round.release(edit self) {
   claim @continues_turn_of(old self)
   claim not @is_listener_next and (@turn is none) == (old @turn is none)
 
+  // If she was pouring, the pane that she saw is the handful that she keeps, or else a pinch.
+  claim if old @turn is some(before) and before.is_pouring and not before.is_guided {
+    @turn is some(turn) and turn.bowl.handfuls == before.bowl.handfuls + [max(before.falling(), 30)]
+  }
+
   @is_listener_next = false
   if edit @turn is some(turn) { turn.release() }
 }
