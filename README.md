@@ -7,6 +7,7 @@ It's written in Stet, whose pages are experimental. It has only been tried in Ch
     stet run --watch    # serves it at http://127.0.0.1:8080
     stet prove          # proves the claims
     stet test           # runs the tests, which need Node 22.15 and Chromium
+    stet test --scripts # also listens to the built page, which needs Python 3.10
     stet release        # writes the site to site/dist
 
 Sound needs https or localhost. Anywhere else, the page says so and plays in silence.
@@ -24,22 +25,36 @@ Sound needs https or localhost. Anywhere else, the page says so and plays in sil
 
 **Every bowl ends with the same amount of flour, so the closing unison is perfect.**
 - Proved: seven handfuls always weigh exactly 1200 g, whether they were learned, poured by you or read from a link. From the moment the last handful lands until the bowl ends, every voice is at exactly 1200 cents, including yours. Nothing that you pour can cut that short or send the choir back.
-- Only tested: that the samples then form one pure tone, in which no voice cancels another, and that an abandoned bowl does get finished.
+- Proved: the music only ever waits for your unfinished bowl, and if you leave that alone, it's full within 18 seconds.
+- Only tested: that the samples form one pure tone, in which no voice cancels another, on the left, on the right and on a mono speaker. So are the eight seconds before you're helped, and the evenness of those handfuls.
 
 **The panes show the very intervals you hear.**
-- Proved: a ring's panes lie edge to edge, and each is as many cents wide as its handful weighs. A voice is inside its current pane while flour falls, and on one of that pane's edges otherwise. Each member of the family reaches the far edge before the next beat.
-- Only tested: turning those cents into pixels and into hertz. Tests read the canvas back, and measure the pitch of the synthesized samples.
+- Proved: a ring's panes lie edge to edge, and each is as many cents wide as its handful weighs. A voice is inside its current pane while flour falls, and on one of that pane's edges otherwise. Each member of the family reaches the far edge before the next beat. No two voices share a generation, which is how the sound and the window tell them apart.
+- Proved: your own panes are the handfuls in your bowl, and then the one that's falling. You sing their total weight, except that your seventh waits for the choir's.
+- Proved: each press, release, pause and start raises the cue for the sound, and the choir takes whatever round it's given. Carrying the round from one to the other is only tested.
+- Only tested: turning cents into hertz. Tests measure the pitch of young and old voices, of a slide, and of your own handfuls.
+- Only tested: turning cents into pixels. Tests read the panes, their light and the bright lines back from the canvas, including all ten rings of a full window before and after a cook leaves.
 
 **Old voices fade so gradually that you never catch one leaving.**
-- Proved: a family member's loudness never rises, and never falls faster than 1.5% of a full voice a second. It's at 1% or less for her last fourteen seconds, and she's only dropped once it's zero. When your turn ends, you join the family with the bowl that you poured.
-- Only tested: that the samples follow that loudness, without a click or clipping, and that no ring jumps when one goes. The choir's breath between bowls is separate from the fade, and so is the softening of every voice that keeps an unusually large crowd from clipping.
+- Proved: the loudness that the synthesizer is given for a family member never rises, and never falls faster than 1.5% of a full voice a second, apart from rounding. It's at 1% or less for her last fourteen seconds, and she's only dropped once it's zero.
+- Only tested: that the samples follow that loudness for her whole life, without a click or clipping, and that no ring jumps when one goes. The choir's breath between bowls is separate from the fade. So are a voice's drift to one side, and the softening of every voice that keeps an unusually large crowd from clipping.
+
+**What you pour is kept, and passed down.**
+- Proved: no press, release or wait changes a handful that you've poured. Letting go while you pour adds what has fallen, or a pinch if that's more. When your turn ends, you join the family with that bowl.
+- Proved: the next bowl starts as yours if you pressed after the last handful began and haven't let go. Otherwise a granddaughter sings it. The press that pours your seventh handful never counts.
+- Only tested: turning keys and fingers into presses, so that a key which stays down or repeats is just one, and the 250 g a second.
 
 **Each generation sings slightly different measures.**
-- Proved: learning a recipe moves none of its notes by as much as a semitone.
+- Proved: each note of a granddaughter's recipe is less than a semitone from that of the bowl before hers, which may be yours.
 - Checked on every call: that the learned recipe differs. If it doesn't, it's drawn again.
-- Only tested: that each cook learns from the one before her.
+- Only tested: that the drawing ends, and that the mistakes add up over the generations.
 
-The controls, the captions, the recipe book and the links are only tested. No test covers the last step to the speaker, which is the audio thread, the echo and the volume. That was checked by measuring Chromium's output, and hasn't been judged by ear.
+## Where the checks stop
+
+- The proofs cover calls that return, so they don't rule out a panic. Those about passing time are on `Round.tick`, which is one millisecond, and on `Round.advance`, which the page and the choir call. That's proved to be so many ticks and nothing else, assuming that each returns. The claims about the cue rely on Stet's experimental model of a page.
+- Counting milliseconds from the page's clock and from the samples is only tested. So are the controls, the captions, the recipe book and the links.
+- A page test has no audio thread, so test/speaker.py plays the built page in Chromium, at 44.1 and 48 kHz, and listens at the destination. It checks your note and Agnes's, the pause, the volume, the unison after the echo, and that a stalled sound catches up with the window.
+- Nothing checks the weights that are carved in the frame, the decoration, or the notices for no sound and a refused clipboard. The timbre, the hiss and the echo haven't been judged by ear.
 
 ## The code
 
