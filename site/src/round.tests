@@ -77,6 +77,16 @@ test "your granddaughter learns from you, while you go on singing" {
   expect child.recipe != you.recipe and 379 <= child.recipe.handfuls[0] <= 421
 }
 
+test "nobody sings your measures again, even if your bowl leaves little room for mistakes" {
+  // With this seed, the second granddaughter's first try undoes the mistakes of the first.
+  var round = Round(27)
+  for grams in [1020, 0, 0, 0, 0, 0, 0] { round.pour(grams) }
+  round.advance(16_000)
+  [second, first, you, _] = round.family.cooks else panic("there are four cooks")
+  expect you.recipe.handfuls == [1020, 30, 30, 30, 30, 30, 30]
+  expect first.recipe != you.recipe and second.recipe != you.recipe
+}
+
 test "seven quick taps wait on the sixth note until the choir gets there" {
   var round = round_after(0)
   for _ in 0..7 {
