@@ -28,6 +28,12 @@ pub type Family { pub readonly cooks: List<Cook> }
   claim every elder in 0..@cooks.size {
     every younger in 0..elder { @cooks[younger].generation > @cooks[elder].generation }
   }
+  // Every generation sings different measures, unless the listener chooses to copy someone's.
+  claim every elder in 0..@cooks.size {
+    every younger in 0..elder {
+      @cooks[younger].who == :you or @cooks[younger].recipe != @cooks[elder].recipe
+    }
+  }
 
 pub fn Family.new(founder: Cook) -> Family { Family { cooks: [founder] } }
 

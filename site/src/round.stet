@@ -150,13 +150,14 @@ pub fn Round.tick(edit self) {
     == if is_new_bowl { old @is_listener_next } else { old @turn is not none }
 
   // Otherwise a granddaughter sings next, with a slightly different recipe from the last one
-  // poured.
+  // poured. She never gets the author's right either, however long ago that fell silent.
   claim if is_new_bowl and @turn is none {
     child = @family.youngest()
     taught = (old self).leader().recipe
     child.who == :relative
       and child.age == 0
       and child.recipe != taught
+      and child.recipe != @author.recipe
       and learning.is_close(child.recipe, taught)
   }
 
