@@ -46,7 +46,7 @@ Sound needs https or localhost. Anywhere else, the page says so and plays in sil
 
 **Each generation sings slightly different measures.**
 - Proved: each note of a granddaughter's recipe is less than a semitone from that of the bowl before hers, which may be yours.
-- Checked on every call: that the learned recipe differs. If it doesn't, it's drawn again.
+- Checked on every call: that her recipe differs from that of everyone who's still singing, and from the one on the gold studs. If it doesn't, it's drawn again. A gram is enough, and you're free to copy anyone.
 - Only tested: that the drawing ends, and that the mistakes add up over the generations.
 
 ## Where the checks stop

@@ -56,6 +56,7 @@ pub fn Family.grow_older(edit self) {
 // Only those who have already faded to silence make way for a newcomer.
 pub fn Family.welcome(edit self, newcomer: Cook) {
   proved require newcomer.generation > @cooks[0].generation
+  proved require newcomer.who == :you or every cook in @cooks { cook.recipe != newcomer.recipe }
 
   claim @cooks == [newcomer] + (old @cooks).filter(cook => cook.is_heard())
   claim @cooks[0] == newcomer

@@ -1,5 +1,5 @@
 fn cook(generation: Int, age: Age) -> Cook {
-  Cook { generation, recipe: bowl.recipe_of([200, 100, 200, 200, 100, 200]), age }
+  Cook { generation, recipe: bowl.recipe_of([200 + generation, 100, 200, 200, 100, 200]), age }
 }
 
 test "a cook stays until she's silent, however many come after her" {

@@ -16,15 +16,16 @@ pub spec fn is_close(a: Recipe, b: Recipe) -> Bool {
   every count in 0..=7 { -100 < a.level_after(count) - b.level_after(count) < 100 }
 }
 
-pub fn learn(taught: Recipe, edit rng: Rng) -> Recipe {
-  claim result != taught and is_close(result, taught)
+// A second mistake can undo the first, so `others` lists the recipes that she mustn't come back to.
+pub fn learn(taught: Recipe, others: [Recipe], edit rng: Rng) -> Recipe {
+  claim result != taught and not others.has(result) and is_close(result, taught)
 
   loop {
     hands = draw_hands(taught, edit rng)
     var slips = List<Slip>()
     for _ in 1..handful_count { slips.push(rng.between(-most_slip, most_slip)) }
     learned = imitate(taught, hands, slips)
-    if learned != taught { return learned }
+    if learned != taught and not others.has(learned) { return learned }
   }
 }
 

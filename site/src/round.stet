@@ -248,6 +248,7 @@ fn Round.pass_down(edit self) {
     @is_listener_next = false
   } else {
     @turn = none
-    @family.welcome(Cook { generation, recipe: learning.learn(teacher.recipe, edit @rng) })
+    others = @family.cooks.map(cook => cook.recipe) + [@author.recipe]
+    @family.welcome(Cook { generation, recipe: learning.learn(teacher.recipe, others, edit @rng) })
   }
 }
