@@ -6,21 +6,16 @@ time, so each step waits for what it should hear, rather than for a set time.
 """
 import cmath
 import math
-import os
-import pathlib
 import sys
 import time
 
 sys.dont_write_bytecode = True
-import chromium
+from page import MICROPHONE, PLAY_BUTTON, SPACE, opened, wait_until, weight
 
-SPACE = {"key": " ", "code": "Space", "windowsVirtualKeyCode": 32}
 HOME = {"key": "Home", "code": "Home", "windowsVirtualKeyCode": 36}
 PAGE_UP = {"key": "PageUp", "code": "PageUp", "windowsVirtualKeyCode": 33}
 
-PLAY_BUTTON = ".controls button"
 VOLUME = ".volume input"
-PATIENCE_SECONDS = 45
 
 
 class Sound:
@@ -62,15 +57,6 @@ def listen(tab):
     return [Sound(heard["rate"], samples) for samples in (heard["left"], heard["right"], mono)]
 
 
-def wait_until(description, condition):
-    deadline = time.monotonic() + PATIENCE_SECONDS
-    while not condition():
-        if time.monotonic() > deadline:
-            sys.exit(f"FAILED: {description}")
-        time.sleep(0.05)
-    print(f"ok: {description}", flush=True)
-
-
 def wait_to_hear(tab, description, condition):
     def is_heard():
         sounds = listen(tab)
@@ -84,10 +70,6 @@ def wait_to_hear(tab, description, condition):
         return is_heard()
 
     wait_until(description, is_held)
-
-
-def weight(tab):
-    return tab.evaluate("parseInt(document.querySelector('.weight')?.textContent)")
 
 
 def wait_for_your_note(tab, description, volume=80):
@@ -159,10 +141,8 @@ def check_unison(tab):
 
 
 def check_page(sample_rate):
-    microphone = pathlib.Path(__file__).with_name("microphone.js").read_text()
-    with chromium.open_tab(os.environ["SITE"]) as tab:
-        tab.load(f"{microphone} microphone.sampleRate = {sample_rate};")
-        wait_until(f"the page opens, at {sample_rate} Hz", lambda: weight(tab) == 0)
+    first_script = f"{MICROPHONE} microphone.sampleRate = {sample_rate};"
+    with opened(f"at {sample_rate} Hz", first_script) as tab:
         check_pouring(tab)
         check_pausing(tab)
         check_volume(tab)

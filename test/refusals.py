@@ -1,0 +1,40 @@
+#!/usr/bin/env python3
+"""Plays the built page in a browser that refuses it an audio thread and the clipboard."""
+import sys
+
+sys.dont_write_bytecode = True
+from page import SPACE, opened, wait_until, weight
+
+REFUSALS = """
+delete BaseAudioContext.prototype.audioWorklet;
+delete window.AudioWorkletNode;
+delete Navigator.prototype.clipboard;
+document.execCommand = () => false;
+"""
+
+
+def notices(tab):
+    return tab.evaluate("[...document.querySelectorAll('[role=alert]')].map(p => p.innerText).join()")
+
+
+def tap_seven_times(tab):
+    for _ in range(7):
+        tab.press_in("#pour", SPACE)
+
+
+def check_silence(tab):
+    tap_seven_times(tab)
+    wait_until("it says that there's no sound", lambda: "plays in silence" in notices(tab))
+    wait_until("the bowl still fills", lambda: weight(tab) == 1200)
+    wait_until("the next one begins", lambda: weight(tab) < 1200)
+
+
+def check_copying_by_hand(tab):
+    address = f"{tab.address}?recipe=30-30-30-30-30-30-1020"
+    tab.press_in(".share", SPACE)
+    wait_until("the link is shown instead of copied", lambda: address in notices(tab))
+
+
+with opened("with no audio thread or clipboard", REFUSALS) as tab:
+    check_silence(tab)
+    check_copying_by_hand(tab)
