@@ -35,6 +35,16 @@ def check_copying_by_hand(tab):
     wait_until("the link is shown instead of copied", lambda: address in notices(tab))
 
 
+def check_second_bowl(tab):
+    tab.evaluate("document.querySelector('#pour').focus()")
+    tab.key_down(SPACE)
+    wait_until("you pour a different bowl", lambda: weight(tab) == 1020)
+    tab.key_up(SPACE)
+    tap_seven_times(tab)
+    wait_until("the link to the old one goes", lambda: "wouldn’t copy" not in notices(tab))
+
+
 with opened("with no audio thread or clipboard", REFUSALS) as tab:
     check_silence(tab)
     check_copying_by_hand(tab)
+    check_second_bowl(tab)

@@ -22,6 +22,17 @@ test "the link to your recipe starts a friend's family with it" {
   expect tab.texts(css("h2")) == ["A friend poured this for you"] and tab.count(role(:alert)) == 0
 }
 
+test "the link is to your new bowl as soon as it's full, even if you pause there" {
+  set_time_limit(120s)
+  tab = listening()
+  pour(tab, [100, 200, 100, 200, 100, 260, 10])
+  wait(3s)
+  pour(tab, [50, 60, 70, 80, 90, 100, 10])
+  tab.click("Pause")
+  tab.click("Copy a link to your recipe")
+  expect tab.copied()?.ends_with("?recipe=50-60-70-80-90-100-750") == true
+}
+
 test "a broken link says so, and falls back on Agnes" {
   tab = opened("/?recipe=100-200-100")
   expect tab.has_text(role(:alert), "doesn’t add up")
