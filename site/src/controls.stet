@@ -1,6 +1,7 @@
 // The buttons, and the keys and fingers that hold them.
 import icons { Icon }
 import ./audio/speaker
+import ./bowl { Recipe }
 import ./performance
 import ./sharing
 
@@ -71,13 +72,13 @@ pub view Controls() {
         on.input={speaker.set_volume(value)}
       />
     </label>
-    if performance.round.author.who == :you { <ShareButton/> }
+    if performance.round.your_recipe() is some(recipe) { <ShareButton recipe={recipe}/> }
     <Notices/>
   </div>
 }
 
-view ShareButton() {
-  <Button class="share" on.press={sharing.copy_link(performance.round.author.recipe)}>
+view ShareButton(recipe: Recipe) {
+  <Button class="share" on.press={sharing.copy_link(recipe)}>
     <Icon name={icons.link}/>
     if sharing.outcome == :copied { "Link copied" } else { "Copy a link to your recipe" }
   </Button>

@@ -28,6 +28,8 @@ pub type Round {
 
 // The family begins with Agnes, unless a friend has sent a recipe.
 pub fn Round.new(seed: Int, gift: Recipe? = none) -> Round {
+  claim result.your_recipe() is none
+
   founder = Cook {
     generation: 1,
     recipe: gift else first_recipe,
@@ -62,6 +64,20 @@ pub fn Round.voices(self) -> List<Voice> {
   voices
 }
 
+// The recipe that the listener can send to a friend.
+pub fn Round.your_recipe(self) -> Recipe? {
+  if @author.who == :you { @author.recipe } else { none }
+}
+
+// Her recipe is the bowl that she has just filled, and stays so until she fills another.
+spec fn Round.offers_latest_bowl(self, earlier: Round) -> Bool {
+  if @turn is some(turn) and turn.bowl.is_full() {
+    @your_recipe()?.handfuls == turn.bowl.handfuls
+  } else {
+    @your_recipe() == earlier.your_recipe()
+  }
+}
+
 // If the listener was having her turn, she still is, with every handful that she had poured.
 spec fn Round.continues_turn_of(self, earlier: Round) -> Bool {
   before = earlier.turn else return true
@@ -70,7 +86,7 @@ spec fn Round.continues_turn_of(self, earlier: Round) -> Bool {
 
 pub fn Round.press(edit self) {
   claim @family == old @family and @time == old @time and @author == old @author
-  claim @continues_turn_of(old self)
+  claim @continues_turn_of(old self) and @offers_latest_bowl(old self)
 
   // Only a fresh press asks for the next bowl. One that pours a handful, even her seventh, doesn't.
   claim @is_listener_next == (@time >= score.last_start)
@@ -88,7 +104,7 @@ pub fn Round.press(edit self) {
 
 pub fn Round.release(edit self) {
   claim @family == old @family and @time == old @time and @author == old @author
-  claim @continues_turn_of(old self)
+  claim @continues_turn_of(old self) and @offers_latest_bowl(old self)
   claim not @is_listener_next and (@turn is none) == (old @turn is none)
 
   // If she was pouring, the pane that she saw is the handful that she keeps, or else a pinch.
@@ -138,6 +154,7 @@ pub fn Round.tick(edit self) {
 
   spec is_new_bowl = old @time == score.length - 1
   claim if is_new_bowl { @time == 0 } else { @continues_turn_of(old self) }
+  claim @offers_latest_bowl(old self)
 
   // She fades no faster than the others.
   claim if old @turn is some(before) and @turn is some(turn) and not is_new_bowl {
