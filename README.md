@@ -19,7 +19,7 @@ Sound needs https or localhost. Anywhere else, the page says so and plays in sil
 - A handful is never less than a pinch of 30 g, so the flour stops in time to leave one for each that's still to come.
 - Nothing interrupts the closing unison. If you press afresh once the last handful has begun to fall, and hold on through the unison, you pour the next bowl. A key that's still down from your seventh handful starts no new bowl, and your granddaughter sings next.
 - If you stop for eight seconds, your bowl is finished for you in even handfuls. You can take over again.
-- Your descendants then learn from you, and the gold studs on the rim keep your notes. **Copy a link to your recipe** starts a friend's family with it. Nothing is saved.
+- Your descendants then learn from you, and the gold studs on the rim keep your notes. **Copy a link to your recipe** starts a friend's family with the last bowl that you filled. Nothing is saved.
 
 ## The rules it keeps
 
@@ -42,6 +42,7 @@ Sound needs https or localhost. Anywhere else, the page says so and plays in sil
 **What you pour is kept, and passed down.**
 - Proved: no press, release or wait changes a handful that you've poured. Letting go while you pour adds what has fallen, or a pinch if that's more. When your turn ends, you join the family with that bowl.
 - Proved: the next bowl starts as yours if you pressed after the last handful began and haven't let go. Otherwise a granddaughter sings it. The press that pours your seventh handful never counts.
+- Proved: the recipe that the round offers for a link is your latest full bowl, from the moment that it's full.
 - Only tested: turning keys and fingers into presses, so that a key which stays down or repeats is just one, and the 250 g a second.
 
 **Each generation sings slightly different measures.**

@@ -66,7 +66,8 @@ pub fn Round.voices(self) -> List<Voice> {
 
 // The recipe that the listener can send to a friend.
 pub fn Round.your_recipe(self) -> Recipe? {
-  if @author.who == :you { @author.recipe } else { none }
+  latest = @turn?.cook() else @author
+  if latest.who == :you { latest.recipe } else { none }
 }
 
 // Her recipe is the bowl that she has just filled, and stays so until she fills another.

@@ -2,6 +2,7 @@
 import browser
 import ./bowl { Recipe }
 import ./link
+import ./performance
 
 pub type Outcome = copied | refused(address: Text)
 
@@ -16,5 +17,11 @@ pub action copy_link(recipe: Recipe) {
 
   // Someone who has to copy it by hand needs longer.
   await sleep(if is_copied { 3s } else { 1m })
+  @outcome = none
+}
+
+task forget_old_link {
+  restart on performance.round.your_recipe()
+
   @outcome = none
 }
