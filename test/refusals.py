@@ -5,6 +5,8 @@ import sys
 sys.dont_write_bytecode = True
 from page import SPACE, opened, wait_until, weight
 
+TAB = {"key": "Tab", "code": "Tab", "windowsVirtualKeyCode": 9}
+
 REFUSALS = """
 delete BaseAudioContext.prototype.audioWorklet;
 delete window.AudioWorkletNode;
@@ -32,7 +34,9 @@ def check_silence(tab):
 def check_copying_by_hand(tab):
     address = f"{tab.address}?recipe=30-30-30-30-30-30-1020"
     tab.press_in(".share", SPACE)
-    wait_until("the link is shown instead of copied", lambda: address in notices(tab))
+    wait_until("the link is shown instead of copied", lambda: "wouldn’t copy" in notices(tab))
+    tab.press_in(".share", TAB)
+    wait_until("Tab selects all of it", lambda: tab.evaluate("getSelection().toString()") == address)
 
 
 def check_second_bowl(tab):
