@@ -46,4 +46,4 @@ button.share {
 
 button.share:hover { text-decoration: underline }
 
-.address { overflow-wrap: anywhere; user-select: all }
+.address { display: block; width: 100%; margin-top: 0.4rem }

@@ -93,7 +93,8 @@ view Notices() {
   }
   if sharing.outcome is some(:refused(address)) {
     <p role="alert">
-      "This browser wouldn’t copy it, so here it is: " <span class="address">{address}</span>
+      "This browser wouldn’t copy it, so here it is:"
+      <input class="address" aria-label="The link to your recipe" readonly value={address}/>
     </p>
   }
 }
