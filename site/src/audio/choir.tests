@@ -274,3 +274,30 @@ test "an old voice fades gradually in each ear, whichever side she drifts to" {
   for seconds in 14..140 { expect 0.0 < levels[seconds] - levels[seconds + 1] < 0.02 }
   expect levels[140] == 0.0
 }
+
+// You have tapped out this many bowls in a row, each beside a new granddaughter. The first cook has
+// her high notes to herself.
+fn crowded_round(bowls: Int) -> Round {
+  var round = Round(1, gift: bowl.recipe_of([900, 30, 30, 30, 30, 30]))
+  for _ in 0..bowls {
+    for _ in 0..7 {
+      round.press()
+      round.release()
+    }
+
+    while round.turn is not none { round.tick() }
+  }
+
+  round
+}
+
+test "an old voice doesn't duck as you join a crowd" {
+  var round = crowded_round(3)
+  round.advance(2000)
+  var choir = Choir(round, rate)
+  choir.sing_on(400)
+  before = strength(tapered(choir.record(304, :mono)), 900)
+  choir.pour(30)
+  after = strength(tapered(choir.record(304, :mono)), 900)
+  expect before > 0.05 and after > 0.98 * before
+}
