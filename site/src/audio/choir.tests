@@ -301,3 +301,31 @@ test "an old voice doesn't duck as you join a crowd" {
   after = strength(tapered(choir.record(304, :mono)), 900)
   expect before > 0.05 and after > 0.98 * before
 }
+
+// Between the choir's breaths, nobody loses more than 3% of a full voice in a second.
+fn Choir.expect_gradual(edit self, blocks: Int) {
+  for _ in 0..blocks {
+    before = copy @tones
+    expect peak(@record(8, :mono)) < 1.0
+    if not (500 <= @round.time <= 13_200) { continue }
+    for generation, tone in before {
+      expect tone.gain - (@tones.get(generation)?.gain else 0.0) <= 0.13 * 0.03 * 0.008
+    }
+  }
+}
+
+type Bowls = Int where 0 <= it <= 14
+
+test "however you pour, and into any crowd, every voice fades gradually and nothing clips" (
+  bowls: Bowls,
+  presses: [(u8, u8); 8],
+) {
+  set_time_limit(120s)
+  var choir = Choir(crowded_round(bowls), rate)
+  for (rest, held) in presses {
+    choir.expect_gradual(rest)
+    choir.round.press()
+    choir.expect_gradual(held)
+    choir.round.release()
+  }
+}

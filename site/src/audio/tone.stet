@@ -21,7 +21,7 @@ pub data Blend { seconds: F64, gain: F64, unison: F64 }
 pub type Tone {
   pub readonly phase: F64 = 0.0,
   cents: F64,
-  gain: F64 = 0.0,
+  pub readonly gain: F64 = 0.0,
   chime: F64 = 0.0,
   brightness: F64 = 0.0,
   was_pouring: Bool = false,
