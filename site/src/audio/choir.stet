@@ -12,16 +12,22 @@ const voice_gain = 0.13
 // all sing more softly then, so as not to overload the speaker.
 const largest_crowd = 5.0
 
+// A newcomer arrives all at once, but the others make room for her no faster than they fade.
+const softening_per_second = 0.015
+
 pub type Choir {
   sample_rate: F64,
   round: Round,
+  crowd_gain: F64,
   is_singing: Bool = true,
   spare_milliseconds: F64 = 0.0,
   tones: Map<Int, Tone> = Map(),
   hiss: Hiss = Hiss(),
 }
 
-pub fn Choir.new(round: Round, sample_rate: F64) -> Choir { Choir { sample_rate, round } }
+pub fn Choir.new(round: Round, sample_rate: F64) -> Choir {
+  Choir { sample_rate, round, crowd_gain: gain_for_crowd(round.voices()) }
+}
 
 pub fn Choir.follow(edit self, round: Round, is_singing: Bool) {
   // It takes the page's round, and its tones carry on from where they were, so there's no click.
@@ -37,7 +43,8 @@ pub fn Choir.fill(edit self, edit block: [F32]) {
   if @is_singing { @keep_time(seconds) }
 
   voices = @round.voices()
-  blend = @blend(voices, seconds)
+  @make_room(voices, seconds)
+  blend = @blend(seconds)
   block.fill(0.0)
   @sing(voices, blend, edit block)
 
@@ -51,9 +58,17 @@ fn Choir.keep_time(edit self, seconds: F64) {
   @spare_milliseconds = due - due.floor()
 }
 
-fn Choir.blend(self, voices: [Voice], seconds: F64) -> Blend {
-  crowd = voices.sum(voice => voice.loudness())
-  gain = voice_gain / max(crowd / largest_crowd, 1.0) * score.breath(@round.time)
+fn gain_for_crowd(voices: [Voice]) -> F64 {
+  largest_crowd / max(voices.sum(voice => voice.loudness()), largest_crowd)
+}
+
+fn Choir.make_room(edit self, voices: [Voice], seconds: F64) {
+  step = softening_per_second * seconds
+  @crowd_gain = gain_for_crowd(voices).clamp(@crowd_gain - step, @crowd_gain + step)
+}
+
+fn Choir.blend(self, seconds: F64) -> Blend {
+  gain = voice_gain * @crowd_gain * score.breath(@round.time)
   Blend { seconds, gain: if @is_singing { gain } else { 0.0 }, unison: score.unison(@round.time) }
 }
 

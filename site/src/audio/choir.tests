@@ -329,3 +329,20 @@ test "however you pour, and into any crowd, every voice fades gradually and noth
     choir.round.release()
   }
 }
+
+test "a full family softens in time, even if you come in with every granddaughter" {
+  set_time_limit(120s)
+  channel = each(Channel.left, Channel.right)
+  delay = each(0, 500)
+  var choir = choir_at(140_000)
+  for _ in 0..14 {
+    choir.sing_on(delay)
+    for _ in 0..7 {
+      choir.round.press()
+      expect peak(choir.record(40, channel)) < 1.0
+      choir.round.release()
+    }
+
+    while choir.round.turn is not none { expect peak(choir.record(8, channel)) < 1.0 }
+  }
+}
