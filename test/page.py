@@ -12,7 +12,9 @@ SPACE = {"key": " ", "code": "Space", "windowsVirtualKeyCode": 32}
 PLAY_BUTTON = ".controls button"
 PATIENCE_SECONDS = 45
 
-MICROPHONE = pathlib.Path(__file__).with_name("microphone.js").read_text()
+
+def script(name):
+    return pathlib.Path(__file__).with_name(name).read_text()
 
 
 @contextlib.contextmanager
@@ -23,13 +25,17 @@ def opened(description, first_script):
         yield tab
 
 
+def expect(description, is_true):
+    if not is_true:
+        sys.exit(f"FAILED: {description}")
+    print(f"ok: {description}", flush=True)
+
+
 def wait_until(description, condition):
     deadline = time.monotonic() + PATIENCE_SECONDS
-    while not condition():
-        if time.monotonic() > deadline:
-            sys.exit(f"FAILED: {description}")
+    while not (is_true := condition()) and time.monotonic() < deadline:
         time.sleep(0.05)
-    print(f"ok: {description}", flush=True)
+    expect(description, is_true)
 
 
 def weight(tab):
