@@ -23,14 +23,15 @@ window.AudioContext = class extends OfflineAudioContext {
 
 AudioWorkletNode.prototype.connect = target => clap.source.connect(target);
 
-// How strong each note is on the left, on the right and in mono, where 1 is its strength with no echo.
-clap.measure = async notes => {
+// How strong each note from 0 to 1200 cents is, on the left, on the right and in mono. With no
+// echo, they would all be 1.
+clap.measure = async () => {
   const recording = await clap.source.context.startRendering();
   const [left, right] = [0, 1].map(channel => recording.getChannelData(channel));
   const mono = left.map((sample, i) => (sample + right[i]) / 2);
   return [left, right, mono].map(samples => {
     const direct = samples.reduce((a, b) => Math.max(a, b));
-    return notes.map(cents => strength(samples, cents) / direct);
+    return Array.from({ length: 1201 }, (_, cents) => strength(samples, cents) / direct);
   });
 };
 

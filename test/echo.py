@@ -6,16 +6,19 @@ sys.dont_write_bytecode = True
 from page import PLAY_BUTTON, SPACE, expect, opened, script, wait_until
 
 
-def check_room(sample_rate, notes):
+def check_room(sample_rate):
     first_script = f"{script('clap.js')} clap.sampleRate = {sample_rate};"
     with opened(f"at {sample_rate} Hz", first_script) as tab:
         tab.press_in(PLAY_BUTTON, SPACE)
         wait_until("the sound is connected", lambda: tab.evaluate("clap.isConnected"))
-        channels = tab.evaluate(f"clap.measure({notes})")
+        channels = tab.evaluate("clap.measure()")
 
     for name, strengths in zip(["left", "right", "mono"], channels):
-        least, cents = min(zip(strengths, notes))
+        least = min(strengths)
+        cents = strengths.index(least)
         expect(f"{name}: the faintest note, {cents} g, is at {least:.2f} of its strength", least > 0.5)
 
 
-check_room(44_100, [653])
+# These run from a headset's rate during a call to a studio's.
+for rate in [16_000, 24_000, 44_100, 48_000, 96_000]:
+    check_room(rate)
