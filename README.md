@@ -39,6 +39,7 @@ Sound needs https or localhost. Anywhere else, the page says so and plays in sil
 - Proved: the loudness that the synthesizer is given for a family member never rises, and never falls faster than 1.5% of a full voice a second, apart from rounding. It's at 1% or less for her last fourteen seconds, and she's only dropped once it's zero.
 - Only tested: that the samples follow that loudness for her whole life, without a click or clipping, and that no ring jumps when one goes. The choir's breath between bowls is separate from the fade, and so is a voice's drift to one side.
 - Only tested: a large crowd softens so as not to clip, and even then no voice loses more than 3% of a full one in a second.
+- Only tested: the echo makes some notes louder than others, but leaves each with over half its strength, in either ear and at five sample rates.
 
 **What you pour is kept, and passed down.**
 - Proved: no press, release or wait changes a handful that you've poured. Letting go while you pour adds what has fallen, or a pinch if that's more. When your turn ends, you join the family with that bowl.

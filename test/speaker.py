@@ -149,6 +149,6 @@ def check_page(sample_rate):
         check_unison(tab)
 
 
-# The room's echo is different at each rate, and could cancel a note at just one of them.
+# A sample rate that was taken for granted would put one of these out of tune.
 check_page(44_100)
 check_page(48_000)

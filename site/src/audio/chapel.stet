@@ -2,12 +2,18 @@
 import browser
 import random
 
-const echo_seconds = 2.6
-const echo_gain = 0.5
+// The echo is 2.6 seconds of faint reflections.
+const reflections_per_second = 44_100.0
+const reflection_count = 114_660
+const echo_gain = 0.012
+
+// Most seeds give an echo that cancels a few notes. These, for the left and the right, were found
+// by a search. If you change the echo, test/echo.py tells whether they still suit it.
+const seeds = [4518, 181_626]
 
 // Returns a node that carries the source's sound and its echo.
 pub fn surround(context: AudioContext, source: AudioNode) -> AudioNode {
-  walls = ConvolverNode(context, buffer: echo(context))
+  walls = ConvolverNode(context, buffer: echo(context), disable_normalization: true)
   reflected = GainNode(context, gain: echo_gain)
   limiter = DynamicsCompressorNode(context, threshold: -5, knee: 4, ratio: 16)
   source.connect(limiter)
@@ -18,23 +24,28 @@ pub fn surround(context: AudioContext, source: AudioNode) -> AudioNode {
 }
 
 fn echo(context: AudioContext) -> AudioBuffer {
-  length = (echo_seconds * context.sample_rate).to_int_clamped(1, 1_000_000)
-  buffer = context.create_buffer(2, length, context.sample_rate)
-  for channel in 0..2 {
-    buffer.copy_to_channel(dying_noise(length, channel), channel)
-  }
-
+  rate = context.sample_rate
+  buffer = context.create_buffer(2, arrival(reflection_count, rate) + 1, rate)
+  for channel, seed in seeds { buffer.copy_to_channel(dying_noise(seed, rate), channel) }
   buffer
 }
 
 // Noise that grows duller as it dies away, as an echo off stone does.
-fn dying_noise(length: Int, seed: Int) -> List<F32> {
-  var rng = random.new(seed), samples = List<F32>(), softened = 0.0
-  for index in 0..length {
-    part = F64(index) / F64(length)
+fn dying_noise(seed: Int, sample_rate: F64) -> List<F32> {
+  var samples = List.filled(arrival(reflection_count, sample_rate) + 1, F32(0.0))
+  var rng = random.new(seed), softened = 0.0
+  for reflection in 0..reflection_count {
+    part = F64(reflection) / F64(reflection_count)
     softened += (rng.float() - 0.5 - softened) * (0.6 - 0.5 * part)
-    samples.push(F32(softened * (-5.0 * part).exp() * min(part * 80.0, 1.0 - part)))
+    strength = (-5.0 * part).exp() * min(part * 80.0, 1.0 - part)
+    samples[arrival(reflection, sample_rate)] += F32(softened * strength)
   }
 
   samples
+}
+
+// The sample in which a reflection is heard. It comes at the same time at any sample rate, so every
+// device has the same room.
+fn arrival(reflection: Int, sample_rate: F64) -> Int {
+  (F64(reflection) * sample_rate / reflections_per_second).round().to_int_clamped()
 }
