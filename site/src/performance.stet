@@ -1,11 +1,10 @@
 // The round that's being performed, and the clock that moves it on.
 import router
+import ./audio/speaker
 import ./bowl { Recipe }
 import ./link
 import ./round { Round }
-
-// A longer gap means that the device was asleep, and there's no need to make all of it up.
-const longest_gap = 90_000
+import ./timekeeping
 
 pub type Stage = waiting | playing | paused
 
@@ -17,6 +16,7 @@ pub live is_link_broken = router.query("recipe") is not none and linked_recipe()
 pub var cue = 0
 
 var caught_up_at = Clock.monotonic()
+var sound_counted = 0
 
 fn linked_recipe() -> Recipe? { link.parse(try router.query("recipe")) }
 
@@ -55,7 +55,9 @@ pub fn release() {
 pub fn catch_up() {
   elapsed = (Clock.monotonic() - @caught_up_at).ms()
   @caught_up_at += Duration.from_ms(elapsed)
-  if @stage == :playing { @round.advance(min(elapsed, longest_gap)) }
+  sung = speaker.milliseconds_played() - @sound_counted
+  @sound_counted += sung
+  if @stage == :playing { @round.advance(timekeeping.time_to_make_up(elapsed, sung)) }
 }
 
 // The sound has its own clock, which would slowly drift from the page's. This goes on in a hidden

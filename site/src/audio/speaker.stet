@@ -25,6 +25,11 @@ pub action wake() {
   await context.resume() catch _ { @is_unavailable = true }
 }
 
+pub fn milliseconds_played() -> Int {
+  context = @audio else return 0
+  (1000.0 * context.current_time).to_int_clamped()
+}
+
 pub fn set_volume(percent: Int) {
   @volume = percent
   if @output is some(node) {

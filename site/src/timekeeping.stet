@@ -1,0 +1,18 @@
+// The page and the sound each have a clock, and either may stop while the other runs.
+
+// Making up more than this would freeze the page.
+const longest_gap = 90_000
+
+// How far to move the round on, given how many milliseconds each clock has counted.
+pub fn time_to_make_up(on_page: Int, in_sound: Int) -> Int {
+  // The round never leaps ahead of what was heard, which would cut old voices off.
+  claim result <= max(in_sound, 2000)
+
+  // Nor does it lose time that both clocks counted, which would send the choir back.
+  claim result >= min(min(on_page, in_sound), 90_000)
+
+  // From moment to moment it keeps the page's time, since there may be no sound.
+  claim if on_page <= 2000 { result == on_page }
+
+  min(on_page, longest_gap)
+}
