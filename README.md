@@ -14,7 +14,7 @@ Sound needs https or localhost. Anywhere else, the page says so and plays in sil
 
 ## Using it
 
-- **Listen** starts the round. It goes on in a hidden tab until you pause it.
+- **Listen** starts the round. It goes on in a hidden tab until you pause it, and waits while your device sleeps.
 - **Hold Space,** or the button, to pour a handful of your own at 250 g a second. The choir holds its note until you've caught up, and then follows you. Your seventh handful is judged by feel, however long you hold.
 - A handful is never less than a pinch of 30 g, so the flour stops in time to leave one for each that's still to come.
 - Nothing interrupts the closing unison. If you press afresh once the last handful has begun to fall, and hold on through the unison, you pour the next bowl. A key that's still down from your seventh handful starts no new bowl, and your granddaughter sings next.
@@ -37,6 +37,7 @@ Sound needs https or localhost. Anywhere else, the page says so and plays in sil
 
 **Old voices fade so gradually that you never catch one leaving.**
 - Proved: the loudness that the synthesizer is given for a family member never rises, and never falls faster than 1.5% of a full voice a second, apart from rounding. It's at 1% or less for her last fourteen seconds, and she's only dropped once it's zero.
+- Proved: when the page catches up after a gap, it moves the round on by no more than the sound's clock counted, or two seconds if that's more.
 - Only tested: that the samples follow that loudness for her whole life, without a click or clipping, and that no ring jumps when one goes. The choir's breath between bowls is separate from the fade, and so is a voice's drift to one side.
 - Only tested: a large crowd softens so as not to clip, and even then no voice loses more than 3% of a full one in a second.
 - Only tested: the echo makes some notes louder than others, but leaves each with over half its strength, in either ear and at five sample rates.

@@ -12,6 +12,12 @@ SLEEP_FOR_A_MINUTE = """{
   performance.now = () => now() + 60_000;
 }"""
 
+# The sound goes on while the page is stuck, as it is behind a print dialog.
+STICK_FOR_THREE_SECONDS = """{
+  const [until, deadline] = [microphone.context.currentTime + 3, Date.now() + 45_000];
+  while (microphone.context.currentTime < until && Date.now() < deadline);
+}"""
+
 
 def wait_for_drawing(tab):
     for _ in range(3):
@@ -28,5 +34,17 @@ def check_sleeping(tab):
     expect("no generation goes by during a sleep", cooks <= 1 + (time.monotonic() - start) / 14)
 
 
-with opened("with a microphone", script("microphone.js")) as tab:
-    check_sleeping(tab)
+def check_sticking(tab):
+    tab.key_down(SPACE)
+    wait_until("the sound starts", lambda: tab.evaluate("microphone.context?.currentTime > 0"))
+    tab.evaluate(STICK_FOR_THREE_SECONDS)
+    tab.key_up(SPACE)
+    wait_for_drawing(tab)
+
+    # That's 750 g or more, but the sound's clock moves a whole buffer at a time.
+    expect("a page that was stuck keeps the flour that you heard fall", weight(tab) > 700)
+
+
+for check in [check_sleeping, check_sticking]:
+    with opened("with a microphone", script("microphone.js")) as tab:
+        check(tab)

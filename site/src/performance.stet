@@ -23,17 +23,15 @@ fn linked_recipe() -> Recipe? { link.parse(try router.query("recipe")) }
 pub fn play() {
   claim @cue != old @cue and @stage == :playing
 
-  catch_up()
+  catch_up_and_cue()
   @stage = :playing
-  @cue += 1
 }
 
 pub fn pause() {
   claim @cue != old @cue and @stage == :paused
 
-  catch_up()
+  catch_up_and_cue()
   @stage = :paused
-  @cue += 1
 }
 
 pub fn press() {
@@ -47,9 +45,15 @@ pub fn release() {
   // Without a cue, her voice would go on climbing past her pane.
   claim @cue != old @cue
 
-  catch_up()
+  catch_up_and_cue()
   @round.release()
-  @cue += 1
+}
+
+// The sound takes its copy once the caller has finished, so it gets the caller's changes too.
+fn catch_up_and_cue() {
+  next_cue = @cue + 1
+  catch_up()
+  @cue = next_cue
 }
 
 pub fn catch_up() {
@@ -67,8 +71,7 @@ task keep_in_step {
 
   loop {
     await sleep(1s)
-    catch_up()
-    @cue += 1
+    catch_up_and_cue()
   }
 }
 

@@ -1,5 +1,8 @@
 // The page and the sound each have a clock, and either may stop while the other runs.
 
+// The page reads its clock every second, unless it's held up or the device is asleep.
+const longest_usual_gap = 2000
+
 // Making up more than this would freeze the page.
 const longest_gap = 90_000
 
@@ -14,5 +17,6 @@ pub fn time_to_make_up(on_page: Int, in_sound: Int) -> Int {
   // From moment to moment it keeps the page's time, since there may be no sound.
   claim if on_page <= 2000 { result == on_page }
 
-  min(on_page, longest_gap)
+  if on_page <= longest_usual_gap { return on_page }
+  min(min(on_page, in_sound), longest_gap)
 }
