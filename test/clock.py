@@ -45,6 +45,20 @@ def check_sticking(tab):
     expect("a page that was stuck keeps the flour that you heard fall", weight(tab) > 700)
 
 
-for check in [check_sleeping, check_sticking]:
+def wait_for_rest(tab, description):
+    # Waking takes a moment, so looking at once would miss it.
+    time.sleep(1)
+    wait_until(description, lambda: tab.evaluate("microphone.context.state") == "suspended")
+
+
+def check_resting(tab):
+    tab.key_down(SPACE)
+    tab.evaluate(f"document.querySelector('{PLAY_BUTTON}').click()")
+    wait_for_rest(tab, "the sound rests if you pause while pouring")
+    tab.key_up(SPACE)
+    wait_for_rest(tab, "it still rests after you let go")
+
+
+for check in [check_sleeping, check_sticking, check_resting]:
     with opened("with a microphone", script("microphone.js")) as tab:
         check(tab)
