@@ -12,7 +12,14 @@ var audio: AudioContext? = none
 var output: GainNode? = none
 
 // A browser allows sound only in answer to a click or a key, so their handlers call this.
-pub action wake() {
+pub fn wake() {
+  // The sound is only put to rest once in a pause, so nothing may wake it until that's over.
+  proved require performance.stage == :playing
+
+  resume()
+}
+
+action resume() {
   restart if running
 
   if not window.supports("AudioContext") {
