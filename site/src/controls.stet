@@ -12,8 +12,8 @@ var grips = Set<Grip>()
 
 fn hold(grip: Grip) {
   if @grips.is_empty() {
-    speaker.wake()
     performance.press()
+    speaker.wake()
   }
 
   @grips.add(grip)
@@ -31,7 +31,7 @@ pub fn let_go(grip: Grip) {
   if @grips.is_empty() { performance.release() }
 
   // A phone doesn't allow sound until the first touch has ended.
-  speaker.wake()
+  if performance.stage == :playing { speaker.wake() }
 }
 
 // A key that's let go in another window or tab is never reported.
@@ -45,8 +45,8 @@ task let_go_on_leaving {
 
 fn play_or_pause() {
   if performance.stage == :playing { return performance.pause() }
-  speaker.wake()
   performance.play()
+  speaker.wake()
 }
 
 pub view Controls() {
