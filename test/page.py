@@ -40,3 +40,17 @@ def wait_until(description, condition):
 
 def weight(tab):
     return tab.evaluate("parseInt(document.querySelector('.weight')?.textContent)")
+
+
+def pour_the_largest_handful(tab):
+    """After this there's only room for pinches, so the recipe doesn't depend on timing."""
+    tab.evaluate("document.querySelector('#pour').focus()")
+    tab.key_down(SPACE)
+    is_your_turn = "document.querySelector('.caption').textContent.startsWith('Your handful 2')"
+    wait_until("holding Space pours", lambda: tab.evaluate(is_your_turn) and weight(tab) == 1020)
+    tab.key_up(SPACE)
+
+
+def tap(tab, times):
+    for _ in range(times):
+        tab.press_in("#pour", SPACE)

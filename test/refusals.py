@@ -3,7 +3,7 @@
 import sys
 
 sys.dont_write_bytecode = True
-from page import SPACE, opened, wait_until, weight
+from page import PLAY_BUTTON, SPACE, opened, pour_the_largest_handful, tap, wait_until, weight
 
 TAB = {"key": "Tab", "code": "Tab", "windowsVirtualKeyCode": 9}
 
@@ -19,20 +19,19 @@ def notices(tab):
     return tab.evaluate("[...document.querySelectorAll('[role=alert]')].map(p => p.innerText).join()")
 
 
-def tap_seven_times(tab):
-    for _ in range(7):
-        tab.press_in("#pour", SPACE)
-
-
 def check_silence(tab):
-    tap_seven_times(tab)
+    pour_the_largest_handful(tab)
+    tap(tab, 6)
     wait_until("it says that there's no sound", lambda: "plays in silence" in notices(tab))
     wait_until("the bowl still fills", lambda: weight(tab) == 1200)
     wait_until("the next one begins", lambda: weight(tab) < 1200)
 
+    # However slow the next steps are, there will still be time to join this bowl.
+    tab.press_in(PLAY_BUTTON, SPACE)
+
 
 def check_copying_by_hand(tab):
-    address = f"{tab.address}?recipe=30-30-30-30-30-30-1020"
+    address = f"{tab.address}?recipe=1020-30-30-30-30-30-30"
     tab.press_in(".share", SPACE)
     wait_until("the link is shown instead of copied", lambda: "wouldn’t copy" in notices(tab))
     tab.press_in(".share", TAB)
@@ -40,11 +39,9 @@ def check_copying_by_hand(tab):
 
 
 def check_second_bowl(tab):
-    tab.evaluate("document.querySelector('#pour').focus()")
-    tab.key_down(SPACE)
-    wait_until("you pour a different bowl", lambda: weight(tab) == 1020)
-    tab.key_up(SPACE)
-    tap_seven_times(tab)
+    tap(tab, 6)
+    wait_until("the link stays while you pour another bowl", lambda: "wouldn’t copy" in notices(tab))
+    tap(tab, 1)
     wait_until("the link to the old one goes", lambda: "wouldn’t copy" not in notices(tab))
 
 

@@ -10,7 +10,7 @@ import sys
 import time
 
 sys.dont_write_bytecode = True
-from page import PLAY_BUTTON, SPACE, opened, script, wait_until, weight
+from page import PLAY_BUTTON, SPACE, opened, pour_the_largest_handful, script, wait_until, weight
 
 HOME = {"key": "Home", "code": "Home", "windowsVirtualKeyCode": 36}
 PAGE_UP = {"key": "PageUp", "code": "PageUp", "windowsVirtualKeyCode": 33}
@@ -95,10 +95,7 @@ def is_silent(sound):
 
 
 def check_pouring(tab):
-    # After the largest handful there's only room for pinches, so no note depends on timing.
-    tab.key_down(SPACE)
-    wait_until("holding Space pours", lambda: weight(tab) == 1020)
-    tab.key_up(SPACE)
+    pour_the_largest_handful(tab)
     wait_to_hear(tab, "Agnes holds her first note", lambda sound: sound.has_note(204, 80))
     wait_for_your_note(tab, "you sing the weight that the window shows")
 
