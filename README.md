@@ -12,6 +12,12 @@ It's written in Stet, whose pages are experimental. It has only been tried in Ch
 
 Sound needs https or localhost. Anywhere else, the page says so and plays in silence.
 
+## Open questions for the owner
+
+- **Should your recipe be kept?** A reload loses it, unless you've copied its link. So does one stray tap of Space, since that bowl is finished for you and takes its place. The page could instead keep a list of your recipes in the browser.
+- **Should the room be drier?** As in a real chapel, the echo softens a few notes, the faintest to 55%, so a voice that holds one dips for a moment. Less echo would even that out. Likewise, an old voice gets softer in one ear as she comes to the middle for the unison.
+- **Should every difference be audible?** A granddaughter may be only a gram from someone else, which nobody could hear. A larger least difference would make the family forget faster.
+
 ## Using it
 
 - **Listen** starts the round. It goes on in a hidden tab until you pause it, and waits while your device sleeps.
@@ -37,7 +43,7 @@ Sound needs https or localhost. Anywhere else, the page says so and plays in sil
 
 **Old voices fade so gradually that you never catch one leaving.**
 - Proved: the loudness that the synthesizer is given for a family member never rises, and never falls faster than 1.5% of a full voice a second, apart from rounding. It's at 1% or less for her last fourteen seconds, and she's only dropped once it's zero.
-- Proved: when the page catches up after a gap, it moves the round on by no more than the sound's clock counted, or two seconds if that's more.
+- Proved: when the page catches up after a gap, it moves the round on by no more than the sound's clock counted, or two seconds if that's more. Reading the clocks is only tested.
 - Only tested: that the samples follow that loudness for her whole life, without a click or clipping, and that no ring jumps when one goes. The choir's breath between bowls is separate from the fade, and so is a voice's drift to one side.
 - Only tested: a large crowd softens so as not to clip, and even then no voice loses more than 3% of a full one in a second.
 - Only tested: the echo makes some notes louder than others, but leaves each with over half its strength, in either ear and at five sample rates.
@@ -58,7 +64,8 @@ Sound needs https or localhost. Anywhere else, the page says so and plays in sil
 - The proofs cover calls that return, so they don't rule out a panic. Those about passing time are on `Round.tick`, which is one millisecond, and on `Round.advance`, which the page and the choir call. That's proved to be so many ticks and nothing else, assuming that each returns. The claims about the cue rely on Stet's experimental model of a page.
 - Counting milliseconds from the page's clock and from the samples is only tested. So are the controls, the captions, the recipe book and the links.
 - A page test has no audio thread, so test/speaker.py plays the built page in Chromium, at 44.1 and 48 kHz, and listens at the destination. It checks your note and Agnes's, the pause, the volume, the unison after the echo, and that a stalled sound catches up with the window.
-- Nothing checks the weights that are carved in the frame, the decoration, or the notices for no sound and a refused clipboard. The timbre, the hiss and the echo haven't been judged by ear.
+- The other scripts in test/ check the echo, the weights that are carved in the frame, the notices for no sound and a refused clipboard, and a page that's stuck or paused. Sleep is imitated by moving the page's clock, and hasn't been tried on a real laptop.
+- Nothing checks the decoration. The timbre, the hiss and the echo haven't been judged by ear.
 
 ## The code
 

@@ -9,7 +9,7 @@ const time_per_gram = 4
 const patience = 8000
 const guided_patience = 800
 
-// She doesn't begin to fade until her bowl is full, however long she takes over it.
+// Once her ring has grown, she fades no further until her turn is over, however long she takes.
 const oldest_age = 1200
 
 pub type Turn {
