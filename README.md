@@ -12,11 +12,11 @@ It's written in Stet, whose pages are experimental. It has only been tried in Ch
 
 Sound needs https or localhost. Anywhere else, the page says so and plays in silence.
 
-## Open questions for the owner
+## What the owner has decided
 
-- **Should your recipe be kept?** A reload loses it, unless you've copied its link. So does one stray tap of Space, since that bowl is finished for you and takes its place. The page could instead keep a list of your recipes in the browser.
-- **Should the room be drier?** As in a real chapel, the echo softens a few notes, the faintest to 55%, so a voice that holds one dips for a moment. Less echo would even that out. Likewise, an old voice gets softer in one ear as she comes to the middle for the unison.
-- **Should every difference be audible?** A granddaughter may be only a gram from someone else, which nobody could hear. A larger least difference would make the family forget faster.
+- **Your recipes are kept,** in a list in the browser, so neither a reload nor a stray tap of Space loses one.
+- **The room is no drier.** As in a real chapel, the echo softens a few notes, the faintest to 55%. That stays, and so does each voice's move to the middle for the unison.
+- **A difference needn't be audible.** A gram is enough. Of 2000 descendants of Agnes, 99% were at least five grams from their teacher on some note.
 
 ## Using it
 
@@ -25,7 +25,10 @@ Sound needs https or localhost. Anywhere else, the page says so and plays in sil
 - A handful is never less than a pinch of 30 g, so the flour stops in time to leave one for each that's still to come.
 - Nothing interrupts the closing unison. If you press afresh once the last handful has begun to fall, and hold on through the unison, you pour the next bowl. A key that's still down from your seventh handful starts no new bowl, and your granddaughter sings next.
 - If you stop for eight seconds, your bowl is finished for you in even handfuls. You can take over again.
-- Your descendants then learn from you, and the gold studs on the rim keep your notes. **Copy a link to your recipe** starts a friend's family with the last bowl that you filled. Nothing is saved.
+- Your descendants then learn from you, and the gold studs on the rim keep your notes. **Copy a link to your recipe** starts a friend's family with the last bowl that you filled.
+- **Your recipes** lists the last ten different bowls that you filled, newest first, and is hidden while it's empty. A bowl goes in as soon as it's full, even if it was finished for you, and one that's already there moves to the top. Nobody else's goes in.
+- The browser keeps the list, and its tabs share it. If saving is refused, or what's saved is damaged, the page still plays.
+- Choosing a recipe starts the page afresh with it, as its link does, and doesn't reorder the list. If a link's recipe is in your list, its first cook is "You" and the copy button offers it. Without a link, the page opens with Agnes.
 
 ## The rules it keeps
 
