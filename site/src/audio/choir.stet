@@ -73,6 +73,9 @@ fn Choir.blend(self, seconds: F64) -> Blend {
 }
 
 fn Choir.sing(edit self, voices: [Voice], blend: Blend, edit block: [F32]) {
+  // However large the crowd, every voice is sung.
+  claim every voice in voices { Tone.sing(voice: voice) called }
+
   @tones.retain((generation, _) => voices.any(voice => voice.generation == generation))
   var leading_phases = Map<Int, F64>()
   for voice in voices {

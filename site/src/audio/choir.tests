@@ -346,3 +346,60 @@ test "a full family softens in time, even if you come in with every granddaughte
     while choir.round.turn is not none { expect peak(choir.record(8, channel)) < 1.0 }
   }
 }
+
+// A note's strength `after` milliseconds, as a share of a full voice before the crowd's softening.
+fn share_heard(round: Round, after: Int, cents: Int) -> F64 {
+  var started = copy round
+  started.advance(after - 512)
+  var choir = Choir(started, rate)
+
+  // A tone's swell trails by about 24 ms, so the middle of the recording is that much later.
+  choir.sing_on(296)
+  first = choir.record(216, :mono)
+  softening = choir.crowd_gain
+  strength(tapered(first + choir.record(264, :mono)), cents) / (0.13 * softening)
+}
+
+test "the oldest of thirteen voices is still heard" {
+  var round = crowded_round(6)
+  expect share_heard(round, 2500, 900).is_near(0.30, 0.005)
+  round.advance(2500)
+  expect round.voices().size == 13 and round.voices()[12].generation == 1
+}
+
+test "the first cook dies away on the same curve, however many come after her" {
+  round = crowded_round(each(1..=13))
+  age = round.family.cooks.first_where(cook => cook.generation == 1)?.age else 140_000
+  life_left = max(1.0 - F64(age + 4000) / 140_000.0, 0.0)
+  expect share_heard(round, 4000, 930).is_near(life_left * life_left, 0.000_5)
+}
+
+test "nobody is missing from the unison of any crowd that you can gather" {
+  var round = crowded_round(each(0..=15))
+  heard_in_all = share_heard(round, 12_000, 1200)
+  round.advance(12_000)
+  expect heard_in_all.is_near(round.voices().sum(voice => voice.loudness()), 0.001)
+}
+
+// Pouring beside every granddaughter gathers 29 voices, so this goes beyond any real crowd.
+test "every voice in a crowd of any size is heard at her own loudness, in both ears" {
+  set_time_limit(120s)
+  voices = List.filled_by(each(1..=32), place => {
+    recipe = bowl.recipe_of([30 + 30 * place, 30, 30, 30, 30, 30])
+    Voice.of(Cook { generation: 40 - place, recipe, age: 4000 * place }, place, 2500)
+  })
+
+  // Overtones would land on other voices' notes, and the unison's blend has none.
+  var choir = choir_at(0), block = List.filled(64_000, F32(0.0))
+  for _ in 0..2 {
+    block.fill(0.0)
+    choir.sing(voices, Blend { seconds: 2.0, gain: 1.0, unison: 1.0 }, edit block)
+  }
+
+  for side in 0..2 {
+    samples = tapered(List.filled_by(32_000, frame => F64(block[2 * frame + side])))
+    for voice in voices {
+      expect strength(samples, voice.level).is_near(voice.loudness(), 0.002)
+    }
+  }
+}
