@@ -12,6 +12,13 @@ pub fn listening() -> BrowserTab {
   tab
 }
 
+// Painting the window takes most of a test's time, so a long test paints a small one, seldom.
+pub fn sparingly(tab: BrowserTab) -> BrowserTab {
+  tab.resize(320, 640)
+  tab.set_frame_rate(1)
+  tab
+}
+
 // Holds the space bar for each weight in turn, at 250 grams a second.
 pub fn pour(tab: BrowserTab, weights: [Int]) {
   for grams in weights {

@@ -1,5 +1,5 @@
-import test_tabs { css, role, wait }
-import ./helpers { listening, opened, pour, rows }
+import test_tabs { BrowserTab, css, role, wait }
+import ./helpers { listening, opened, pour, rows, sparingly }
 
 with test_tabs
 
@@ -31,6 +31,55 @@ test "the link is to your new bowl as soon as it's full, even if you pause there
   tab.click("Pause")
   tab.click("Copy a link to your recipe")
   expect tab.copied()?.ends_with("?recipe=50-60-70-80-90-100-750") == true
+}
+
+fn expect_link(tab: BrowserTab, recipe: Str) {
+  tab.set_clipboard("")
+  tab.click(css(".share"))
+  expect tab.copied()?.ends_with("/?recipe={recipe}") == true
+}
+
+test "the button still copies your bowl once your ring has gone" {
+  set_time_limit(120s)
+  tab = sparingly(listening())
+  pour(tab, [100, 200, 100, 200, 100, 260, 10])
+  wait(3m)
+  expect rows(tab).size == 10 and not rows(tab).any(row => row.starts_with("You"))
+  expect_link(tab, "100-200-100-200-100-260-240")
+}
+
+test "the button never goes, and copies your last full bowl at every stage of the round" {
+  set_time_limit(240s)
+  tab = sparingly(listening())
+  pour(tab, [100, 200, 100, 200, 100, 260, 10])
+  always(
+    () => tab.is_visible(css(".share")),
+    () => {
+      // This meets each part of a bowl, playing and paused, until long after your voice has faded.
+      for _ in 0..14 {
+        wait(15s)
+        expect_link(tab, "100-200-100-200-100-260-240")
+        tab.click("Pause")
+        expect_link(tab, "100-200-100-200-100-260-240")
+        tab.click("Listen")
+      }
+
+      tab.hide()
+      wait(14s * 10 + 4s)
+      tab.show()
+      for grams in [50, 60, 70, 80, 90, 100] {
+        pour(tab, [grams])
+        expect_link(tab, "100-200-100-200-100-260-240")
+      }
+
+      // The last handful is poured for you.
+      wait(7s)
+      for _ in 0..4 {
+        expect_link(tab, "50-60-70-80-90-100-750")
+        wait(2s)
+      }
+    },
+  )
 }
 
 test "a broken link says so, and falls back on Agnes" {
