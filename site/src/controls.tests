@@ -1,5 +1,5 @@
 import test_tabs { BrowserTab, css, wait }
-import ./helpers { listening, opened, pour }
+import ./helpers { bare_click, listening, opened, pour }
 
 with test_tabs
 
@@ -88,4 +88,33 @@ test "Space presses Pause for someone who has tabbed to it" {
   tab.press_in("Pause", "space")
   wait(5s)
   expect tab.is_visible("Listen") and weight(tab) == "204 g"
+}
+
+test "a bare click takes hold, and the next lets go" {
+  set_time_limit(120s)
+  tab = opened()
+  bare_click(tab)
+  wait(800ms)
+  bare_click(tab)
+  wait(1s)
+  expect weight(tab) == "200 g"
+}
+
+test "a bare click's hold ends with its handful, so the next click starts another" {
+  set_time_limit(120s)
+  tab = opened()
+  bare_click(tab)
+  wait(5s)
+  expect weight(tab) == "1020 g" and tab.count(css(".held")) == 0
+  bare_click(tab)
+  wait(1s)
+  expect weight(tab) == "1050 g"
+}
+
+test "a quick click of the mouse pours a single pinch" {
+  set_time_limit(120s)
+  tab = opened()
+  tab.click("Hold to pour")
+  wait(5s)
+  expect weight(tab) == "30 g"
 }

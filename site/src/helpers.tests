@@ -31,3 +31,6 @@ pub fn pour(tab: BrowserTab, weights: [Int]) {
 
 // The lines of the recipe book.
 pub fn rows(tab: BrowserTab) -> List<Text> { tab.texts(css("tbody tr:has(.handful)")) }
+
+// A click with no key or pointer behind it, as some voice controls send.
+pub fn bare_click(tab: BrowserTab, target: Str = "Hold to pour") { tab.fire_event(target, "click") }
