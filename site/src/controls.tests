@@ -1,5 +1,5 @@
 import test_tabs { BrowserTab, css, wait }
-import ./helpers { bare_click, listening, opened, pour }
+import ./helpers { bare_click, listening, opened, pour, rows, sparingly }
 
 with test_tabs
 
@@ -117,4 +117,102 @@ test "a quick click of the mouse pours a single pinch" {
   tab.click("Hold to pour")
   wait(5s)
   expect weight(tab) == "30 g"
+}
+
+type Hand = space | enter | mouse | finger | voice
+
+fn Hand.take_hold(self, tab: BrowserTab) {
+  tab.focus("Hold to pour")
+  match self {
+    :space | :enter => tab.key_down(@name)
+    :mouse => {
+      tab.hover("Hold to pour")
+      tab.pointer_down()
+    }
+    :finger => tab.finger_down("Hold to pour", 30, 20)
+    :voice => bare_click(tab)
+  }
+}
+
+fn Hand.let_go(self, tab: BrowserTab) {
+  match self {
+    :space | :enter => tab.key_up(@name)
+    :mouse => tab.pointer_up()
+    :finger => tab.finger_up()
+    :voice => bare_click(tab)
+  }
+}
+
+test "every way of holding pours just what it held for, straight after any other" {
+  set_time_limit(240s)
+  tab = sparingly(opened())
+  first = each(Hand.all)
+  for second in Hand.all {
+    tab.reload()
+    for (hand, grams) in [(first, 50), (second, 70), (first, 90)] {
+      hand.take_hold(tab)
+      wait(4ms * grams)
+      hand.let_go(tab)
+    }
+
+    wait(1s)
+    expect rows(tab)[0] == "You 50 70 90 · · · · 210"
+  }
+}
+
+test "every way of holding starts a handful, once a bare click's has ended" {
+  set_time_limit(120s)
+  tab = sparingly(opened())
+  hand = each(Hand.all)
+  bare_click(tab)
+
+  // The flour stopped at 4080, and there's been no frame since.
+  wait(4100ms)
+  hand.take_hold(tab)
+  wait(1s)
+  expect rows(tab)[0] == "You 1020 30 · · · · · 1050"
+}
+
+test "a key that doesn't pour isn't taken for a bare click" {
+  set_time_limit(120s)
+  tab = sparingly(opened())
+  for key in ["ctrl+enter", "alt+enter", "meta+enter", "ctrl+space", "alt+space", "meta+space"] {
+    tab.press_in("Hold to pour", key)
+    expect tab.is_visible("Listen")
+  }
+}
+
+test "a pointer isn't taken for a bare click, even if it doesn't count its clicks" {
+  set_time_limit(120s)
+  tab = sparingly(opened())
+  for event in ["pointerdown", "pointerup", "click"] { tab.fire_event("Hold to pour", event) }
+  wait(2s)
+  expect weight(tab) == "30 g"
+}
+
+test "the whole page can be worked by bare clicks" {
+  set_time_limit(120s)
+  tab = sparingly(opened())
+  bare_click(tab, "Listen")
+  for grams in [100, 200, 100, 200, 100, 260] {
+    bare_click(tab)
+    wait(4ms * grams)
+    bare_click(tab)
+    wait(1.5s)
+  }
+
+  // The seventh handful is over at once, so the click after it takes hold of the next bowl.
+  bare_click(tab)
+  wait(1s)
+  bare_click(tab)
+  expect tab.is_visible("You’re next")
+  bare_click(tab)
+  expect not tab.is_visible("You’re next")
+  bare_click(tab)
+  wait(8s)
+  expect rows(tab)[..2] == ["You 1020 · · · · · · 1020", "You 100 200 100 200 100 260 240 1200"]
+
+  bare_click(tab, "Pause")
+  bare_click(tab, "Copy a link to your recipe")
+  expect tab.is_visible("Listen") and tab.is_visible("Link copied")
 }
