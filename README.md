@@ -22,6 +22,7 @@ Sound needs https or localhost. Anywhere else, the page says so and plays in sil
 
 - **Listen** starts the round. It goes on in a hidden tab until you pause it, and waits while your device sleeps.
 - **Hold Space,** or the button, to pour a handful of your own at 250 g a second. The choir holds its note until you've caught up, and then follows you. Your seventh handful is judged by feel, however long you hold.
+- **A bare click** on the button, as some voice controls send, takes hold, and the next lets go. That hold also ends when its handful does.
 - A handful is never less than a pinch of 30 g, so the flour stops in time to leave one for each that's still to come.
 - Nothing interrupts the closing unison. If you press afresh once the last handful has begun to fall, and hold on through the unison, you pour the next bowl. A key that's still down from your seventh handful starts no new bowl, and your granddaughter sings next.
 - If you stop for eight seconds, your bowl is finished for you in even handfuls. You can take over again.

@@ -12,6 +12,7 @@ view Page() {
       if event.key == " " { controls.let_go(:space_bar) }
       if event.key == "Enter" { controls.let_go(:enter_key) }
     }
+    on.pointerup={controls.expect_click(event)}
   >
     <header>
       <h1>"Seven Handfuls " <em>"of"</em> " Flour"</h1>

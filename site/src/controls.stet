@@ -5,12 +5,19 @@ import ./bowl { Recipe }
 import ./performance
 import ./sharing
 
-pub type Grip = space_bar | enter_key | pointer(Int)
+pub type Grip = space_bar | enter_key | pointer(Int) | bare_click
+
+// In milliseconds. A phone may hold a click back, to see whether it's a double tap.
+const longest_click_delay = 500.0
 
 // Flour falls from the first of these going down until the last is let go.
 var grips = Set<Grip>()
 
+// When a pointer was let go, until the click that follows.
+var pointer_left_at: F64? = none
+
 fn hold(grip: Grip) {
+  drop_spent_click()
   if @grips.is_empty() {
     performance.press()
     speaker.wake()
@@ -32,6 +39,34 @@ pub fn let_go(grip: Grip) {
 
   // A phone doesn't allow sound until the first touch has ended.
   if performance.stage == :playing { speaker.wake() }
+}
+
+// This hears the whole page, since a phone gives the button a click for a touch that's just beside
+// it.
+pub fn expect_click(event: PointerEvent) { @pointer_left_at = event.time_stamp }
+
+// Some voice controls send a click with no key or pointer behind it. One takes hold, and the next
+// lets go.
+fn click(event: PointerEvent) {
+  // Its click count is no guide, as a bare click may have one too.
+  if @pointer_left_at.take() is some(time) and event.time_stamp - time < longest_click_delay {
+    return
+  }
+
+  drop_spent_click()
+  if @grips.has(:bare_click) { let_go(:bare_click) } else { hold(:bare_click) }
+}
+
+// A bare click's hold also ends with its handful, which may have been since the last frame.
+fn drop_spent_click() {
+  performance.catch_up()
+  if not performance.is_held { let_go(:bare_click) }
+}
+
+task end_click_with_handful {
+  run while @grips.has(:bare_click) and not performance.is_held
+
+  let_go(:bare_click)
 }
 
 // A key that's let go in another window or tab is never reported.
@@ -106,7 +141,14 @@ view PourButton(is_inviting: Bool) {
     aria-keyshortcuts="Space"
     class.inviting={is_inviting}
     class.held={not @grips.is_empty()}
-    on.keydown={if event.key == "Enter" { hold_key(event, :enter_key) }}
+    // Neither key may click it, even with Ctrl, Alt or Meta, or that would pass for a bare click.
+    on.keydown={
+      if event.key != "Enter" { return }
+      event.prevent_default()
+      hold_key(event, :enter_key)
+    }
+    on.keyup={if event.key == " " { event.prevent_default() }}
+    on.click={click(event)}
     on.pointerdown={if event.button == 0 { hold(:pointer(event.id)) }}
     // With this, the button keeps a pointer that slides off it.
     on.pointermove={}
@@ -125,6 +167,7 @@ view Button(children: view(), on.press, ...button) {
   <button
     on.keydown.space={event.stop_propagation()}
     on.click={
+      @pointer_left_at = none
       if event.click_count > 0 { Window.focus("pour") }
       on.press()
     }

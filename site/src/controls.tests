@@ -92,10 +92,13 @@ test "Space presses Pause for someone who has tabbed to it" {
 
 test "a bare click takes hold, and the next lets go" {
   set_time_limit(120s)
-  tab = opened()
-  bare_click(tab)
+  tab = if each(true, false) { opened() } else { listening() }
+
+  // The detail is the click's count. Without one, the test's is 1.
+  detail: Str? = each(none, "0")
+  tab.fire_event("Hold to pour", "click", detail: detail)
   wait(800ms)
-  bare_click(tab)
+  tab.fire_event("Hold to pour", "click", detail: detail)
   wait(1s)
   expect weight(tab) == "200 g"
 }
@@ -149,6 +152,7 @@ test "every way of holding pours just what it held for, straight after any other
   first = each(Hand.all)
   for second in Hand.all {
     tab.reload()
+    tab.click("Listen")
     for (hand, grams) in [(first, 50), (second, 70), (first, 90)] {
       hand.take_hold(tab)
       wait(4ms * grams)
@@ -162,7 +166,7 @@ test "every way of holding pours just what it held for, straight after any other
 
 test "every way of holding starts a handful, once a bare click's has ended" {
   set_time_limit(120s)
-  tab = sparingly(opened())
+  tab = sparingly(listening())
   hand = each(Hand.all)
   bare_click(tab)
 
@@ -185,9 +189,19 @@ test "a key that doesn't pour isn't taken for a bare click" {
 test "a pointer isn't taken for a bare click, even if it doesn't count its clicks" {
   set_time_limit(120s)
   tab = sparingly(opened())
-  for event in ["pointerdown", "pointerup", "click"] { tab.fire_event("Hold to pour", event) }
+  for event in ["pointerdown", "pointerup"] { tab.fire_event("Hold to pour", event) }
+  tab.fire_event("Hold to pour", "click", detail: "0")
   wait(2s)
   expect weight(tab) == "30 g"
+}
+
+test "a touch beside the button isn't taken for a bare click, if a phone gives it the click" {
+  set_time_limit(120s)
+  tab = sparingly(opened())
+  tab.fire_event(css(".controls"), "pointerup")
+  wait(300ms)
+  bare_click(tab)
+  expect tab.is_visible("Listen")
 }
 
 test "the whole page can be worked by bare clicks" {

@@ -11,6 +11,7 @@ pub type Stage = waiting | playing | paused
 pub var stage = Stage.waiting
 pub var round = Round(Random.below(1_000_000_000), gift: linked_recipe())
 pub live is_link_broken = router.query("recipe") is not none and linked_recipe() is none
+pub live is_held = @round.is_held()
 
 // This changes whenever the sound should take a fresh copy of the round.
 pub var cue = 0

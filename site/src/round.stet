@@ -85,6 +85,11 @@ spec fn Round.continues_turn_of(self, earlier: Round) -> Bool {
   @turn is some(turn) and turn.keeps(before)
 }
 
+// Whether the listener's own handful is falling, or will be when the next bowl begins.
+pub fn Round.is_held(self) -> Bool {
+  @is_listener_next or (@turn is some(turn) and turn.is_pouring and not turn.is_guided)
+}
+
 pub fn Round.press(edit self) {
   claim @family == old @family and @time == old @time and @author == old @author
   claim @continues_turn_of(old self) and @offers_latest_bowl(old self)
