@@ -147,21 +147,20 @@ fn Hand.let_go(self, tab: BrowserTab) {
 }
 
 test "every way of holding pours just what it held for, straight after any other" {
-  set_time_limit(240s)
-  tab = sparingly(opened())
-  first = each(Hand.all)
-  for second in Hand.all {
-    tab.reload()
-    tab.click("Listen")
-    for (hand, grams) in [(first, 50), (second, 70), (first, 90)] {
-      hand.take_hold(tab)
-      wait(4ms * grams)
-      hand.let_go(tab)
-    }
+  set_time_limit(120s)
+  tab = sparingly(listening())
 
-    wait(1s)
-    expect rows(tab)[0] == "You 50 70 90 · · · · 210"
+  // The strides from hand to hand are 0 to 4, so the five runs try every pair, in both orders.
+  var hand = each(0..5)
+  for stride, grams in [50, 60, 70, 80, 90, 100] {
+    Hand.all[hand].take_hold(tab)
+    wait(4ms * grams)
+    Hand.all[hand].let_go(tab)
+    hand = (hand + stride) % 5
   }
+
+  wait(1s)
+  expect rows(tab)[0] == "You 50 60 70 80 90 100 · 450"
 }
 
 test "every way of holding starts a handful, once a bare click's has ended" {
