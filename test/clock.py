@@ -4,7 +4,7 @@ import sys
 import time
 
 sys.dont_write_bytecode = True
-from page import PLAY_BUTTON, SPACE, expect, opened, script, wait_until, weight
+from page import PLAY_BUTTON, SPACE, cooks, expect, opened, script, wait_until, weight
 
 # A sleeping device makes no sound, but on some systems the page's clock runs on.
 SLEEP_FOR_A_MINUTE = """{
@@ -16,6 +16,15 @@ SLEEP_FOR_A_MINUTE = """{
 STICK_FOR_THREE_SECONDS = """{
   const [until, deadline] = [microphone.context.currentTime + 3, Date.now() + 45_000];
   while (microphone.context.currentTime < until && Date.now() < deadline);
+}"""
+
+# A page that was stuck finds that both clocks have run on. They then stop, at this many seconds
+# after Listen, so that what it should show doesn't depend on this machine's speed.
+STICK_UNTIL = """seconds => {
+  const page = listenedAt + 1000 * seconds;
+  const sound = microphone.context.currentTime + (page - performance.now()) / 1000;
+  performance.now = () => page;
+  Object.defineProperty(microphone.context, "currentTime", { value: sound, configurable: true });
 }"""
 
 
@@ -30,8 +39,8 @@ def check_sleeping(tab):
     wait_until("Agnes begins", lambda: weight(tab) > 0)
     tab.evaluate(SLEEP_FOR_A_MINUTE)
     wait_for_drawing(tab)
-    cooks = tab.evaluate("document.querySelectorAll('tbody tr:has(.handful)').length")
-    expect("no generation goes by during a sleep", cooks <= 1 + (time.monotonic() - start) / 14)
+    count = len(cooks(tab))
+    expect("no generation goes by during a sleep", count <= 1 + (time.monotonic() - start) / 14)
 
 
 def check_sticking(tab):
@@ -43,6 +52,21 @@ def check_sticking(tab):
 
     # That's 750 g or more, but the sound's clock moves a whole buffer at a time.
     expect("a page that was stuck keeps the flour that you heard fall", weight(tab) > 700)
+
+
+def listen(tab):
+    tab.evaluate("addEventListener('click', () => window.listenedAt ??= performance.now(), true)")
+    tab.press_in(PLAY_BUTTON, SPACE)
+    wait_until("the choir sings", lambda: tab.evaluate("microphone.record()?.left.some(x => x)"))
+
+
+def check_sticking_for_long(tab):
+    listen(tab)
+    tab.evaluate(f"({STICK_UNTIL})(122)")
+    wait_until(
+        "after two minutes stuck, the window comes to nine rings, with Zofia the youngest",
+        lambda: len(cooks(tab)) == 9 and cooks(tab)[0] == "Zofia",
+    )
 
 
 def wait_for_rest(tab, description):
@@ -59,6 +83,6 @@ def check_resting(tab):
     wait_for_rest(tab, "it still rests after you let go")
 
 
-for check in [check_sleeping, check_sticking, check_resting]:
+for check in [check_sleeping, check_sticking, check_sticking_for_long, check_resting]:
     with opened("with a microphone", script("microphone.js")) as tab:
         check(tab)

@@ -42,6 +42,12 @@ def weight(tab):
     return tab.evaluate("parseInt(document.querySelector('.weight')?.textContent)")
 
 
+def cooks(tab):
+    """Their names, from the outermost ring in."""
+    rows = "document.querySelectorAll('tbody tr:has(.handful)')"
+    return tab.evaluate(f"[...{rows}].map(row => row.cells[0].textContent)")
+
+
 def pour_the_largest_handful(tab):
     """After this there's only room for pinches, so the recipe doesn't depend on timing."""
     tab.evaluate("document.querySelector('#pour').focus()")
