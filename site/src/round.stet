@@ -15,6 +15,7 @@ pub type Round {
   pub readonly family: Family,
   // The last cook who made up a recipe of her own, which the others are trying to remember.
   pub readonly author: Cook,
+  pub readonly bowls_finished: Size = 0,
   pub readonly time: Time = 0,
   pub readonly turn: Turn? = none,
   // The listener pressed her key too late to join this bowl, and is still holding it.
@@ -160,6 +161,7 @@ pub fn Round.tick(edit self) {
 
   spec is_new_bowl = old @time == score.length - 1
   claim if is_new_bowl { @time == 0 } else { @continues_turn_of(old self) }
+  claim @bowls_finished == old @bowls_finished + (if is_new_bowl { 1 } else { 0 })
   claim @offers_latest_bowl(old self)
 
   // She fades no faster than the others.
@@ -193,6 +195,8 @@ pub fn Round.advance(edit self, milliseconds: Int) {
   // It's that many ticks and nothing else, so all that's claimed of a tick holds on the way.
   claim identical(self, after_ticks(old self, milliseconds))
 
+  claim @bowls_finished >= old @bowls_finished
+
   // Each cook is older by just that long, and is still there unless she has faded to silence.
   spec elapsed = max(milliseconds, 0)
   claim every cook in old @family.cooks { @family.keeps(cook, elapsed) }
@@ -209,6 +213,7 @@ pub fn Round.advance(edit self, milliseconds: Int) {
 
   for passed in 0..milliseconds {
     invariant identical(self, after_ticks(old self, passed))
+    invariant @bowls_finished >= old @bowls_finished
     invariant every cook in old @family.cooks { @family.keeps(cook, passed) }
     invariant if old @turn is none and not old @is_listener_next {
       @turn is none and not @is_listener_next and @time == (old @time + passed) % score.length
@@ -262,6 +267,7 @@ fn Round.pass_down(edit self) {
     @author = listener
   }
 
+  @bowls_finished += 1
   @time = 0
 
   teacher = @family.youngest()

@@ -12,7 +12,7 @@ pub fn time_to_make_up(on_page: Int, in_sound: Int) -> Int {
   claim result <= max(in_sound, 2000)
 
   // Nor does it lose time that both clocks counted, which would send the choir back.
-  claim result >= min(min(on_page, in_sound), 90_000)
+  claim result >= min(on_page, in_sound)
 
   // From moment to moment it keeps the page's time, since there may be no sound.
   claim if on_page <= 2000 { result == on_page }

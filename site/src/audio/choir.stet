@@ -29,7 +29,14 @@ pub fn Choir.new(round: Round, sample_rate: F64) -> Choir {
   Choir { sample_rate, round, crowd_gain: gain_for_crowd(round.voices()) }
 }
 
+// It hasn't returned to a bowl that it had finished.
+spec fn Choir.never_went_back(self, earlier: Choir) -> Bool {
+  @round.bowls_finished >= earlier.round.bowls_finished
+}
+
 pub fn Choir.follow(edit self, round: Round, is_singing: Bool) {
+  claim @never_went_back(old self)
+
   // It takes the page's round, and its tones carry on from where they were, so there's no click.
   claim identical(self, Choir { ..old self, round, is_singing })
 
@@ -39,6 +46,8 @@ pub fn Choir.follow(edit self, round: Round, is_singing: Bool) {
 
 // Fills a block in which left and right samples alternate.
 pub fn Choir.fill(edit self, edit block: [F32]) {
+  claim @never_went_back(old self)
+
   seconds = F64(block.size / 2) / @sample_rate
   if @is_singing { @keep_time(seconds) }
 
