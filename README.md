@@ -8,6 +8,7 @@ It's written in Stet, whose pages are experimental. It has only been tried in Ch
     stet prove          # proves the claims
     stet test           # runs the tests, which need Node 22.15 and Chromium
     stet test --scripts # also listens to the built page, which needs Python 3.10
+    stet build && SITE=site/tmp/site slow/stuck.py  # sticks the page for two real minutes
     stet release        # writes the site to site/dist
 
 Sound needs https or localhost. Anywhere else, the page says so and plays in silence.
@@ -20,7 +21,7 @@ Sound needs https or localhost. Anywhere else, the page says so and plays in sil
 
 ## Using it
 
-- **Listen** starts the round. It goes on in a hidden tab until you pause it, and waits while your device sleeps.
+- **Listen** starts the round. It goes on in a hidden tab until you pause it, and waits while your device sleeps. If the page gets stuck, as behind a print dialog, the choir sings on and the window catches up. That takes about two seconds for each hour, and anything that you press meanwhile counts once it has.
 - **Hold Space,** or the button, to pour a handful of your own at 250 g a second. The choir holds its note until you've caught up, and then follows you. Your seventh handful is judged by feel, however long you hold.
 - **A bare click** on the button, as some voice controls send, takes hold, and the next lets go. That hold also ends when its handful does.
 - A handful is never less than a pinch of 30 g, so the flour stops in time to leave one for each that's still to come.
@@ -41,7 +42,7 @@ Sound needs https or localhost. Anywhere else, the page says so and plays in sil
 **The panes show the very intervals you hear.**
 - Proved: a ring's panes lie edge to edge, and each is as many cents wide as its handful weighs. A voice is inside its current pane while flour falls, and on one of that pane's edges otherwise. Each member of the family reaches the far edge before the next beat. No two voices share a generation, which is how the sound and the window tell them apart.
 - Proved: your own panes are the handfuls in your bowl, and then the one that's falling. You sing their total weight, except that your seventh waits for the choir's.
-- Proved: each press, release, pause and start raises the cue for the sound, and the choir takes whatever round it's given. Carrying the round from one to the other is only tested.
+- Proved: each press, release, pause and start raises the cue for the sound, and the choir takes the round that it's given, unless that's in a bowl which it has finished. Carrying the round from one to the other is only tested.
 - Only tested: turning cents into hertz. Tests measure the pitch of young and old voices, of a slide, and of your own handfuls.
 - Only tested: turning cents into pixels. Tests read the panes, their light and the bright lines back from the canvas, including all ten rings of a full window before and after a cook leaves.
 
@@ -51,6 +52,11 @@ Sound needs https or localhost. Anywhere else, the page says so and plays in sil
 - Only tested: that the samples follow that loudness for her whole life, without a click or clipping, and that no ring jumps when one goes. The choir's breath between bowls is separate from the fade, and so is a voice's drift to one side.
 - Only tested: a large crowd softens so as not to clip, and even then no voice loses more than 3% of a full one in a second.
 - Only tested: the echo makes some notes louder than others, but leaves each with over half its strength, in either ear and at five sample rates.
+
+**However long the page was stuck, the choir never goes back to a bowl that it has finished.**
+- Proved: neither singing nor any round that it's given takes the choir to an earlier bowl. Given such a round, or none, it keeps its own.
+- Proved: after a gap of over two seconds, the round is owed all the time that the sound's clock counted. None of that is lost, and each stride leaves less.
+- Only tested: that the round then comes to just where the choir's is, with your presses in order, and that it goes on to the choir's bowl if the clocks missed one. That the choir gets no round until then is only heard by slow/stuck.py, and only if it would have been sent back far enough to miss its unison.
 
 **What you pour is kept, and passed down.**
 - Proved: no press, release or wait changes a handful that you've poured. Letting go while you pour adds what has fallen, or a pinch if that's more. When your turn ends, you join the family with that bowl.
@@ -77,7 +83,7 @@ In site/src:
 
 | Files | What's in them |
 |-|-|
-| bowl, learning, fading, family, score, turn, voice, round, timekeeping | The rules, with their claims. A `Round` is the whole piece as one value |
+| bowl, learning, fading, family, score, turn, voice, round, timekeeping, backlog | The rules, with their claims. A `Round` is the whole piece as one value |
 | story, link | The captions, and recipes as they're written in links |
 | performance, sharing | The page's state |
 | app, controls, recipe_book | The views |

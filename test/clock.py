@@ -69,6 +69,41 @@ def check_sticking_for_long(tab):
     )
 
 
+def check_pouring_while_behind(tab):
+    listen(tab)
+
+    # The tap comes straight after the gap, before the page has had a moment to catch up.
+    rings = tab.evaluate(f"""(async () => {{
+      ({STICK_UNTIL})(14 * 290 + 1);
+      const pour = document.querySelector("#pour");
+      pour.click();
+      pour.click();
+      await new Promise(requestAnimationFrame);
+      return document.querySelectorAll("tbody tr:has(.handful)").length;
+    }})()""")
+    expect("after an hour stuck, the page draws before it has caught up", 1 < rings <= 10)
+    wait_until(
+        "a tap in that time is poured once it has, beside the 291st cook",
+        lambda: cooks(tab)[:2] == ["You", "Agnes"] and len(cooks(tab)) == 11 and weight(tab) == 30,
+    )
+
+
+def check_losing_time(tab):
+    listen(tab)
+    tab.evaluate(f"""{{
+      const context = microphone.context;
+      const heard = Object.getOwnPropertyDescriptor(BaseAudioContext.prototype, "currentTime").get;
+      const [until, deadline] = [context.currentTime + 15, Date.now() + 45_000];
+      ({STICK_UNTIL})((performance.now() - listenedAt) / 1000);
+      while (heard.call(context) < until && Date.now() < deadline);
+      dispatchEvent(new Event("blur"));
+    }}""")
+    wait_until(
+        "a page whose clocks missed a bowl goes on to the choir's",
+        lambda: cooks(tab) == ["Ottilie", "Agnes"],
+    )
+
+
 def wait_for_rest(tab, description):
     # Waking takes a moment, so looking at once would miss it.
     time.sleep(1)
@@ -83,6 +118,13 @@ def check_resting(tab):
     wait_for_rest(tab, "it still rests after you let go")
 
 
-for check in [check_sleeping, check_sticking, check_sticking_for_long, check_resting]:
+for check in [
+    check_sleeping,
+    check_sticking,
+    check_sticking_for_long,
+    check_pouring_while_behind,
+    check_losing_time,
+    check_resting,
+]:
     with opened("with a microphone", script("microphone.js")) as tab:
         check(tab)

@@ -147,5 +147,6 @@ def check_page(sample_rate):
 
 
 # A sample rate that was taken for granted would put one of these out of tune.
-check_page(44_100)
-check_page(48_000)
+if __name__ == "__main__":
+    check_page(44_100)
+    check_page(48_000)

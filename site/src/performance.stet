@@ -1,9 +1,11 @@
 // The round that's being performed, and the clock that moves it on.
 import router
 import ./audio/speaker
+import ./backlog { Backlog }
 import ./bowl { Recipe }
 import ./link
 import ./round { Round }
+import ./score
 import ./timekeeping
 
 pub type Stage = waiting | playing | paused
@@ -11,7 +13,10 @@ pub type Stage = waiting | playing | paused
 pub var stage = Stage.waiting
 pub var round = Round(Random.below(1_000_000_000), gift: linked_recipe())
 pub live is_link_broken = router.query("recipe") is not none and linked_recipe() is none
-pub live is_held = @round.is_held()
+
+var backlog = Backlog()
+pub live is_behind = not @backlog.is_empty()
+pub live is_held = @backlog.gestures.last().map(gesture => gesture == :press) else @round.is_held()
 
 // This changes whenever the sound should take a fresh copy of the round.
 pub var cue = 0
@@ -39,7 +44,7 @@ pub fn press() {
   claim @cue != old @cue and @stage == :playing
 
   play()
-  @round.press()
+  @backlog.perform(:press, edit @round)
 }
 
 pub fn release() {
@@ -47,7 +52,7 @@ pub fn release() {
   claim @cue != old @cue
 
   catch_up_and_cue()
-  @round.release()
+  @backlog.perform(:release, edit @round)
 }
 
 // The sound takes its copy once the caller has finished, so it gets the caller's changes too.
@@ -62,7 +67,27 @@ pub fn catch_up() {
   @caught_up_at += Duration.from_ms(elapsed)
   sung = speaker.milliseconds_played() - @sound_counted
   @sound_counted += sung
-  if @stage == :playing { @round.advance(timekeeping.time_to_make_up(elapsed, sung)) }
+  if @stage == :playing { @backlog.pass(timekeeping.time_to_make_up(elapsed, sung), edit @round) }
+}
+
+// The choir won't come back to a bowl that it has finished, so the round has to go to the choir's.
+// That's usually a few milliseconds away.
+pub fn keep_up_with(bowls_sung: Size) {
+  bowls_behind = bowls_sung - @round.bowls_finished
+  if @is_behind or bowls_behind <= 0 { return }
+  @backlog.pass(bowls_behind * score.length - @round.time, edit @round)
+  catch_up_and_cue()
+}
+
+// Between strides, the page can draw and answer. This goes on during a pause, and in a hidden tab.
+task work_off_backlog {
+  run while @is_behind
+
+  loop {
+    await sleep(1ms)
+    @backlog.work_off(edit @round)
+    catch_up_and_cue()
+  }
 }
 
 // The sound has its own clock, which would slowly drift from the page's. This goes on in a hidden

@@ -241,7 +241,7 @@ spec fn Round.remembers(self, earlier: Turn, elapsed: Int) -> Bool {
     }
 }
 
-spec fn after_ticks(round: Round, count: Int) -> Round {
+pub spec fn after_ticks(round: Round, count: Int) -> Round {
   if count <= 0 { round } else { after_tick(after_ticks(round, count - 1)) }
 }
 

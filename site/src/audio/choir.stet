@@ -34,13 +34,21 @@ spec fn Choir.never_went_back(self, earlier: Choir) -> Bool {
   @round.bowls_finished >= earlier.round.bowls_finished
 }
 
-pub fn Choir.follow(edit self, round: Round, is_singing: Bool) {
+pub fn Choir.bowls_finished(self) -> Size { @round.bowls_finished }
+
+// The page has no round to give while it's catching up.
+pub fn Choir.follow(edit self, round: Round?, is_singing: Bool) {
   claim @never_went_back(old self)
 
   // It takes the page's round, and its tones carry on from where they were, so there's no click.
-  claim identical(self, Choir { ..old self, round, is_singing })
+  // If that round is in a bowl that's over, the choir sings on undisturbed.
+  claim if round is some(given) and given.bowls_finished >= old @round.bowls_finished {
+    identical(self, Choir { ..old self, round: given, is_singing })
+  } else {
+    identical(self, Choir { ..old self, is_singing })
+  }
 
-  @round = round
+  if round is some(given) and given.bowls_finished >= @round.bowls_finished { @round = given }
   @is_singing = is_singing
 }
 

@@ -183,6 +183,13 @@ test "following the page, when it's in step, doesn't change a sample" {
   }
 }
 
+test "a round from a finished bowl, or none, doesn't change a sample" {
+  stale = each(none, some(choir_at(92_000).round), some(choir_at(111_999).round))
+  var left_alone = choir_at(122_000), following = choir_at(122_000)
+  following.follow(stale, true)
+  expect following.record(1000, :mono) == left_alone.record(1000, :mono)
+}
+
 test "after a pause, the choir takes up the same note" {
   var choir = choir_at(2000)
   choir.follow(copy choir.round, false)

@@ -77,8 +77,14 @@ task sing {
 
   loop {
     performance.catch_up()
-    (round, is_playing, cue) = (performance.round, performance.stage == :playing, performance.cue)
-    await choir.run((edit it) => it.follow(round, is_playing))
+    round = if performance.is_behind { none } else { some(performance.round) }
+    (is_playing, cue) = (performance.stage == :playing, performance.cue)
+    bowls_sung = await choir.run((edit it) => {
+      it.follow(round, is_playing)
+      it.bowls_finished()
+    })
+
+    performance.keep_up_with(bowls_sung)
     await until performance.cue != cue
   }
 }

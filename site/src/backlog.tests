@@ -1,0 +1,40 @@
+type Gap = Int where 0 <= it <= 400_000
+type Gestures = List<Gesture> where it.size <= 16
+
+test "however long the page was stuck, its round comes to where the choir's is" (
+  before: Gestures,
+  gap: Gap,
+  meanwhile: Gestures,
+) {
+  var page = Round(1), backlog = Backlog()
+  for gesture in before { backlog.perform(gesture, edit page) }
+  var choir = copy page
+
+  backlog.pass(gap, edit page)
+  backlog.pass(16, edit page)
+  for gesture in meanwhile { backlog.perform(gesture, edit page) }
+  while not backlog.is_empty() { backlog.work_off(edit page) }
+
+  choir.advance(gap + 16)
+  for gesture in meanwhile {
+    if gesture == :press { choir.press() } else { choir.release() }
+  }
+
+  expect page.voices() == choir.voices() and page.turn == choir.turn
+  expect (page.bowls_finished, page.time) == (choir.bowls_finished, choir.time)
+}
+
+test "an hour is made up a stride at a time, and a tap is poured once that's done" {
+  var round = Round(1), backlog = Backlog(), strides = 1
+  backlog.pass(3_600_000, edit round)
+  backlog.perform(:press, edit round)
+  backlog.perform(:release, edit round)
+  while not backlog.is_empty() {
+    expect round.turn is none
+    backlog.work_off(edit round)
+    strides += 1
+  }
+
+  expect strides == 40 and round.bowls_finished == 257 and round.time == 2000
+  expect round.turn?.bowl.handfuls == [30]
+}
