@@ -83,7 +83,7 @@ In site/src:
 
 | Files | What's in them |
 |-|-|
-| bowl, learning, fading, family, score, turn, voice, round, timekeeping, backlog | The rules, with their claims. A `Round` is the whole piece as one value |
+| bowl, learning, fading, family, score, turn, voice, round, timekeeping, backlog, keepsakes | The rules, with their claims. A `Round` is the whole piece as one value |
 | story, link | The captions, and recipes as they're written in links |
 | performance, sharing | The page's state |
 | app, controls, recipe_book | The views |

@@ -1,0 +1,48 @@
+fn beginning_with(grams: Int) -> Recipe { bowl.recipe_of([grams, 100, 100, 100, 100, 100]) }
+
+fn Keepsakes.first_handfuls(self) -> List<Int> { @recipes.map(recipe => recipe.handfuls[0]) }
+
+test "the last ten of eleven bowls are kept, and one that's filled again moves to the top" {
+  var kept = Keepsakes()
+  for grams in 101..=111 { kept.add(beginning_with(grams)) }
+  expect kept.first_handfuls() == [111, 110, 109, 108, 107, 106, 105, 104, 103, 102]
+  kept.add(beginning_with(105))
+  expect kept.first_handfuls() == [105, 111, 110, 109, 108, 107, 106, 104, 103, 102]
+}
+
+type Grams = Int where 100 <= it <= 113
+
+test "saved after every bowl, the list is the last ten different ones" (bowls: [Grams; 30]) {
+  var saved = ""
+  for count, grams in bowls {
+    var kept = read(saved)
+    kept.add(beginning_with(grams))
+    saved = kept.write()
+
+    var model = List<Int>()
+    for earlier in reverse bowls[..count + 1] {
+      if model.size < 10 and not model.has(earlier) { model.push(earlier) }
+    }
+
+    expect read(saved).first_handfuls() == model
+  }
+}
+
+test "any recipes read back gram for gram" (measures: List<[u8; 6]>) {
+  var kept = Keepsakes()
+  for six in measures { kept.add(bowl.recipe_of(six.map(grams => Int(grams)))) }
+  expect read(kept.write()).recipes == kept.recipes
+}
+
+test "a damaged line is left out, and costs no other" {
+  damaged = each(
+    "",
+    "\{bread]",
+    "100-200-100-200-100-260-239",
+    "29-271-100-200-100-260-240",
+    "200-200-200-200-200-200",
+    "30-195-195-195-195-195-195",
+  )
+  kept = read("30-195-195-195-195-195-195\n{damaged}\n1020-30-30-30-30-30-30")
+  expect kept.first_handfuls() == [30, 1020]
+}
