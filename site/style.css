@@ -74,7 +74,9 @@ main > * { z-index: 1 }
   font-variant-numeric: lining-nums tabular-nums;
 }
 
-main .recipe-book { align-self: start; border: 0; background: none; box-shadow: none }
+.books { display: flex; flex-direction: column; gap: 1.1rem; min-width: 0 }
+
+main .recipe-book { border: 0; background: none; box-shadow: none }
 .recipe-book table { width: 100%; min-width: 0; table-layout: fixed; background: none }
 .recipe-book :is(thead, tr, th, td) { border: 0; background: none; box-shadow: none }
 
@@ -115,5 +117,4 @@ main .recipe-book { align-self: start; border: 0; background: none; box-shadow: 
   h1 { font-size: 1.75rem }
   .rose { position: relative; height: min(100vw, 52svh); margin: -0.5rem -1rem }
   .caption { min-height: 6.75rem; padding-top: 0; border: 0; text-align: center }
-  main .recipe-book { align-self: stretch }
 }

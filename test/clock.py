@@ -4,7 +4,7 @@ import sys
 import time
 
 sys.dont_write_bytecode = True
-from page import PLAY_BUTTON, SPACE, cooks, expect, opened, script, wait_until, weight
+from page import PLAY_BUTTON, SPACE, cooks, expect, opened, script, tap, wait_until, weight
 
 # A sleeping device makes no sound, but on some systems the page's clock runs on.
 SLEEP_FOR_A_MINUTE = """{
@@ -88,6 +88,22 @@ def check_pouring_while_behind(tab):
     )
 
 
+def check_saving_while_stuck(tab):
+    listen(tab)
+    tap(tab, 1)
+
+    # The first bowl is finished for you in the gap, and the second is tapped out straight after it.
+    tab.evaluate(f"""{{
+      ({STICK_UNTIL})(600);
+      for (let click = 0; click < 13; click++) document.querySelector("#pour").click();
+    }}""")
+    first, second = "-".join(["30"] + ["195"] * 6), "-".join(["30"] * 6 + ["1020"])
+    wait_until(
+        "a bowl that was finished while the page was stuck is saved, and so is the next",
+        lambda: tab.evaluate("localStorage.recipes") == f"{second}\n{first}",
+    )
+
+
 def check_losing_time(tab):
     listen(tab)
     tab.evaluate(f"""{{
@@ -123,6 +139,7 @@ for check in [
     check_sticking,
     check_sticking_for_long,
     check_pouring_while_behind,
+    check_saving_while_stuck,
     check_losing_time,
     check_resting,
 ]:

@@ -1,5 +1,5 @@
 #!/usr/bin/env python3
-"""Plays the built page in a browser that refuses it an audio thread and the clipboard."""
+"""Plays the built page in a browser that refuses it an audio thread, the clipboard and storage."""
 import sys
 
 sys.dont_write_bytecode = True
@@ -12,6 +12,9 @@ delete BaseAudioContext.prototype.audioWorklet;
 delete window.AudioWorkletNode;
 delete Navigator.prototype.clipboard;
 document.execCommand = () => false;
+Object.defineProperty(window, "localStorage", {
+  get() { throw new DOMException("Access is denied.", "SecurityError"); },
+});
 """
 
 
@@ -45,7 +48,7 @@ def check_second_bowl(tab):
     wait_until("the link to the old one goes", lambda: "wouldn’t copy" not in notices(tab))
 
 
-with opened("with no audio thread or clipboard", REFUSALS) as tab:
+with opened("with no audio thread, clipboard or storage", REFUSALS) as tab:
     check_silence(tab)
     check_copying_by_hand(tab)
     check_second_bowl(tab)

@@ -3,6 +3,7 @@ import ./performance
 import ./story
 import ./recipe_book { RecipeBook }
 import ./rose/rose { RoseWindow }
+import ./your_recipes { YourRecipes }
 
 view Page() {
   <main
@@ -21,7 +22,10 @@ view Page() {
     <RoseWindow/>
     <Caption/>
     <Controls/>
-    <RecipeBook/>
+    <div class="books">
+      <RecipeBook/>
+      <YourRecipes/>
+    </div>
     <footer>
       "Each ring is a cook, and each pane is as wide as her handful. A full circle is an octave. "
       "The gold studs keep the notes that the family is trying to remember."

@@ -24,6 +24,32 @@ test "however long the page was stuck, its round comes to where the choir's is" 
   expect (page.bowls_finished, page.time) == (choir.bowls_finished, choir.time)
 }
 
+type Step = taps(u8) | gap(Gap) | stride
+
+// The list of your recipes only looks at the round between one call and the next.
+test "no call fills a bowl and then hides it behind another" (steps: [Step; 8]) {
+  var round = Round(1), backlog = Backlog(), seen = Set<Int>()
+  for step in steps {
+    match step {
+      :taps(count) => for number in 0..Int(count) % 16 {
+        backlog.perform(if number % 2 == 0 { :press } else { :release }, edit round)
+        look(round, edit seen)
+      }
+      :gap(time) => backlog.pass(time, edit round)
+      :stride => backlog.work_off(edit round)
+    }
+
+    look(round, edit seen)
+    for cook in round.family.cooks {
+      if cook.who == :you { expect seen.has(cook.generation) }
+    }
+  }
+}
+
+fn look(round: Round, edit seen: Set<Int>) {
+  if round.your_cook() is some(cook) { seen.add(cook.generation) }
+}
+
 test "an hour is made up a stride at a time, and a tap is poured once that's done" {
   var round = Round(1), backlog = Backlog(), strides = 1
   backlog.pass(3_600_000, edit round)

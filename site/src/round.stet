@@ -65,11 +65,16 @@ pub fn Round.voices(self) -> List<Voice> {
   voices
 }
 
-// The recipe that the listener can send to a friend.
-pub fn Round.your_recipe(self) -> Recipe? {
+// The listener, as the cook of her latest full bowl. Each of her bowls has its own generation.
+pub fn Round.your_cook(self) -> Cook? {
+  claim if result is some(cook) { cook.who == :you }
+
   latest = @turn?.cook() else @author
-  if latest.who == :you { latest.recipe } else { none }
+  if latest.who == :you { latest } else { none }
 }
+
+// The recipe that the listener can send to a friend.
+pub fn Round.your_recipe(self) -> Recipe? { @your_cook()?.recipe }
 
 // Her recipe is the bowl that she has just filled, and stays so until she fills another.
 spec fn Round.offers_latest_bowl(self, earlier: Round) -> Bool {

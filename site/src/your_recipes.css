@@ -1,0 +1,21 @@
+h2 {
+  margin: 0;
+  padding-bottom: 0.2rem;
+  border-bottom: 1px solid var(--line);
+  color: var(--gold);
+  font-size: 1.1rem;
+  font-style: italic;
+  font-weight: 400;
+}
+
+ol { margin: 0; padding: 0; list-style: none }
+p { margin: 0.5rem 0 0; color: var(--gold); font-size: 0.9rem }
+
+li {
+  display: grid;
+  grid-template-columns: repeat(7, 1fr);
+  margin: 0;
+  font-size: 0.95rem;
+  font-variant-numeric: lining-nums tabular-nums;
+  text-align: center;
+}

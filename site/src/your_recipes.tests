@@ -1,0 +1,146 @@
+import test_tabs { BrowserTab, css, open_blank_tab, role, wait }
+import ./helpers { listening, opened, pour, rows, sparingly }
+
+with test_tabs
+
+const careful = "100 200 100 200 100 260 240"
+const stray = "30 195 195 195 195 195 195"
+const agnes = "Agnes 204 112 182 204 182 134 182 1200"
+
+fn listed(tab: BrowserTab) -> List<Text> {
+  tab.texts(css("ol li")).map(row => row.words().list().join(" "))
+}
+
+fn opened_with(saved: Str, address: Str = "/") -> BrowserTab {
+  tab = open_blank_tab()
+  tab.store(:local, "recipes", saved)
+  tab.visit(address)
+  sparingly(tab)
+}
+
+// One handful of this weight, and then six taps.
+fn fill(tab: BrowserTab, grams: Int) {
+  pour(tab, [grams])
+  for _ in 0..6 { tab.press("space") }
+}
+
+fn filled(grams: Int) -> Text { "{grams} 30 30 30 30 30 {1050 - grams}" }
+
+test "a bowl is listed as soon as it's full, even if it's finished for you, and outlasts a reload" {
+  set_time_limit(120s)
+  tab = sparingly(listening())
+  pour(tab, [100, 200, 100, 200, 100, 260])
+  expect not tab.is_visible("Your recipes")
+  tab.key_down("space")
+  expect tab.is_visible("Your recipes") and listed(tab) == [careful]
+  tab.key_up("space")
+
+  wait(5s)
+  tab.press("space")
+  wait(25s)
+  expect listed(tab) == [stray, careful]
+
+  pour(tab, [50, 60])
+  expect rows(tab)[0] == "You 50 60 · · · · · 110"
+  tab.reload()
+  expect rows(tab) == [agnes] and listed(tab) == [stray, careful]
+}
+
+test "the list has the last ten of eleven bowls, and one that's filled again moves to the top" {
+  set_time_limit(240s)
+  tab = sparingly(listening())
+  for grams in 101..=111 {
+    fill(tab, grams)
+    wait(10s)
+  }
+
+  expect listed(tab) == [111, 110, 109, 108, 107, 106, 105, 104, 103, 102].map(filled)
+  fill(tab, 105)
+  expect listed(tab) == [105, 111, 110, 109, 108, 107, 106, 104, 103, 102].map(filled)
+}
+
+test "a bowl that's finished for you in a hidden tab is saved there" {
+  set_time_limit(120s)
+  tab = sparingly(listening())
+  tab.press("space")
+  tab.hide()
+  wait(25s)
+  expect tab.stored(:local, "recipes") == "30-195-195-195-195-195-195"
+}
+
+test "nobody else's bowl is listed" {
+  set_time_limit(120s)
+  tab = sparingly(opened(each("/", "/?recipe=100-200-100-200-100-260-240")))
+  tab.click("Listen")
+  wait(30s)
+  expect rows(tab).size == 3 and not tab.is_visible("Your recipes")
+  expect tab.stored(:local, "recipes") is none
+}
+
+test "tabs share the list, and a bowl that's filled again in one moves above the other's" {
+  set_time_limit(120s)
+  (first, second) = (sparingly(listening()), sparingly(listening()))
+  fill(first, 101)
+  fill(second, 102)
+  wait(10s)
+  expect listed(first) == [filled(102), filled(101)] and listed(second) == listed(first)
+  fill(first, 101)
+  wait(1s)
+  expect listed(first) == [filled(101), filled(102)] and listed(second) == listed(first)
+}
+
+test "bowls that three tabs fill at the same moment are all kept" {
+  set_time_limit(120s)
+  tabs = [sparingly(opened()), sparingly(opened()), sparingly(opened())]
+  for place, tab in tabs {
+    pour(tab, [101 + place])
+    for _ in 0..5 { tab.press("space") }
+  }
+
+  for tab in tabs { tab.press("space") }
+  wait(1s)
+  for tab in tabs { expect listed(tab).sorted() == [101, 102, 103].map(filled) }
+}
+
+test "a bowl is saved again if another tab writes over it at that moment" {
+  set_time_limit(120s)
+  tab = sparingly(listening())
+  fill(tab, 101)
+  tab.store(:local, "recipes", "100-200-100-200-100-260-240")
+  wait(1s)
+  tab.reload()
+  expect listed(tab) == [filled(101), careful]
+}
+
+test "a tab that missed another's bowl doesn't write over it" {
+  set_time_limit(120s)
+  tab = sparingly(listening())
+  tab.store(:local, "recipes", "100-200-100-200-100-260-240", is_heard: false)
+  fill(tab, 101)
+  expect listed(tab) == [filled(101), careful]
+}
+
+test "damage to what's saved is left out, and the next bowl is kept" {
+  set_time_limit(120s)
+  (saved, whole) = each(
+    ("\{\"flour\": [ and salt", 0),
+    ("100-200-100-200-100-260-239\n30-195-195-195-195-195-195", 1),
+  )
+  sound = List.filled(whole, "{stray}")
+  tab = opened_with(saved)
+  expect rows(tab) == [agnes] and listed(tab) == sound and tab.count(role(:alert)) == 0
+  fill(tab, 101)
+  tab.reload()
+  expect listed(tab) == [filled(101)] + sound
+}
+
+test "with saving refused, you can still pour a bowl and copy its link" {
+  set_time_limit(120s)
+  tab = sparingly(listening())
+  tab.set_storage_full(true)
+  fill(tab, 101)
+  wait(1s)
+  expect tab.has_text(role(:status), "wouldn’t save")
+  tab.click("Copy a link to your recipe")
+  expect tab.copied()?.ends_with("?recipe=101-30-30-30-30-30-949") == true
+}
