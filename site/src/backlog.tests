@@ -47,7 +47,7 @@ test "no call fills a bowl and then hides it behind another" (steps: [Step; 8]) 
 }
 
 fn look(round: Round, edit seen: Set<Int>) {
-  if round.your_cook() is some(cook) { seen.add(cook.generation) }
+  if round.filled_here() is some(cook) { seen.add(cook.generation) }
 }
 
 test "an hour is made up a stride at a time, and a tap is poured once that's done" {

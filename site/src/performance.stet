@@ -5,13 +5,14 @@ import ./backlog { Backlog }
 import ./bowl { Recipe }
 import ./link
 import ./round { Round }
+import ./saving
 import ./score
 import ./timekeeping
 
 pub type Stage = waiting | playing | paused
 
 pub var stage = Stage.waiting
-pub var round = Round(Random.below(1_000_000_000), gift: linked_recipe())
+pub var round = Round(Random.below(1_000_000_000), gift: linked_recipe(), yours: saving.recipes)
 pub live is_link_broken = router.query("recipe") is not none and linked_recipe() is none
 
 var backlog = Backlog()

@@ -27,14 +27,15 @@ pub type Round {
   claim if @is_listener_next { @time >= score.last_start }
   claim if @turn is some(turn) { turn.generation == @family.cooks[0].generation + 1 }
 
-// The family begins with Agnes, unless a friend has sent a recipe.
-pub fn Round.new(seed: Int, gift: Recipe? = none) -> Round {
-  claim result.your_recipe() is none
+// The family begins with Agnes, unless a link has given a recipe. That's a friend's, if it isn't
+// one of `yours`.
+pub fn Round.new(seed: Int, gift: Recipe? = none, yours: [Recipe] = []) -> Round {
+  claim result.your_recipe() == if gift is some(recipe) and yours.has(recipe) { gift } else { none }
+  claim result.filled_here() is none
 
-  founder = Cook {
-    generation: 1,
-    recipe: gift else first_recipe,
-    who: if gift is none { :relative } else { :friend },
+  founder = match gift {
+    none => Cook { generation: 1, recipe: first_recipe }
+    some(recipe) => Cook { generation: 1, recipe, who: if yours.has(recipe) { :you } else { :friend } }
   }
 
   Round { family: Family(founder), author: founder, rng: random.new(seed) }
@@ -66,11 +67,17 @@ pub fn Round.voices(self) -> List<Voice> {
 }
 
 // The listener, as the cook of her latest full bowl. Each of her bowls has its own generation.
-pub fn Round.your_cook(self) -> Cook? {
-  claim if result is some(cook) { cook.who == :you }
-
+fn Round.your_cook(self) -> Cook? {
   latest = @turn?.cook() else @author
   if latest.who == :you { latest } else { none }
+}
+
+// The same, unless she's the first cook, whose bowl was filled on an earlier visit.
+pub fn Round.filled_here(self) -> Cook? {
+  claim if result is some(cook) { cook.who == :you and cook.recipe == @your_recipe() }
+
+  cook = try @your_cook()
+  if cook.generation == 1 { none } else { cook }
 }
 
 // The recipe that the listener can send to a friend.

@@ -16,9 +16,9 @@ fn as_is(text: Text) -> Text { text }
 
 // A task may miss a change, but no one event or stride of the backlog can fill two bowls.
 task save_new_bowl {
-  restart on performance.round.your_cook()?.generation
+  restart on performance.round.filled_here()?.generation
 
-  cook = performance.round.your_cook() else return
+  cook = performance.round.filled_here() else return
   add(cook.recipe)
 
   // A browser has no lock, so another tab that saved at the same moment may have written over it.

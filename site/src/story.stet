@@ -28,10 +28,10 @@ pub fn caption(round: Round) -> Caption {
 
 fn opening(cook: Cook) -> Caption {
   Caption {
-    title: if cook.who == :friend {
-      "A friend poured this for you"
-    } else {
-      "{cook.name()} never owned a scale"
+    title: match cook.who {
+      :relative => "{cook.name()} never owned a scale"
+      :you => "You poured this once before"
+      :friend => "A friend poured this for you"
     },
     text: "A voice climbs by the weight of each handful. Seven fill the bowl, and bring it up an octave.",
   }
@@ -70,7 +70,8 @@ fn closing(round: Round) -> Caption {
   voices = round.voices()
   heard = voices.count(voice => voice.loudness() > 0.0)
   missing = voices[0].handfuls[handful_count - 1]
-  who = if round.turn is none { "{round.family.youngest().name()} makes" } else { "You make" }
+  cook = round.turn?.cook() else round.family.youngest()
+  who = if cook.who == :you { "You make" } else { "{cook.name()} makes" }
   ending = if heard == 1 { "the bowl is full" } else { "{heard} voices land on one pure note" }
 
   Caption {

@@ -144,3 +144,27 @@ test "with saving refused, you can still pour a bowl and copy its link" {
   tab.click("Copy a link to your recipe")
   expect tab.copied()?.ends_with("?recipe=101-30-30-30-30-30-949") == true
 }
+
+test "a link to a recipe in your list begins with you, and the captions call it yours" {
+  set_time_limit(120s)
+  saved = "30-195-195-195-195-195-195\n100-200-100-200-100-260-240"
+  tab = opened_with(saved, "/?recipe=100-200-100-200-100-260-240")
+  expect rows(tab) == ["You {careful} 1200"] and tab.is_visible("You poured this once before")
+  tab.click("Listen")
+  wait(12s)
+  expect tab.is_visible("You make up the missing 240 grams, and the bowl is full.")
+  wait(3s)
+  expect tab.is_visible("Ottilie, your granddaughter")
+  expect tab.has_text(css(".caption"), "swears that this is your recipe")
+  expect listed(tab) == [stray, careful]
+
+  // Filling it again is what moves it.
+  pour(tab, [100, 200, 100, 200, 100, 260, 10])
+  expect listed(tab) == [careful, stray]
+}
+
+test "a link to a recipe that's a gram from yours is a friend's" {
+  tab = opened_with("100-200-100-200-100-260-240", "/?recipe=100-200-100-200-100-261-239")
+  expect rows(tab) == ["A friend 100 200 100 200 100 261 239 1200"]
+  expect not tab.is_visible("Copy a link to your recipe") and listed(tab) == [careful]
+}
