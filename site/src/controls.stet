@@ -163,7 +163,7 @@ view PourButton(is_inviting: Bool) {
 
 // Space presses this button for someone who reached it by Tab. After a click, Space goes back to
 // pouring.
-view Button(children: view(), on.press, ...button) {
+pub view Button(children: view(), on.press, ...button) {
   <button
     on.keydown.space={event.stop_propagation()}
     on.click={

@@ -8,14 +8,21 @@ h2 {
   font-weight: 400;
 }
 
-ol { margin: 0; padding: 0; list-style: none }
+ol { display: grid; gap: 0.3rem; margin: 0.5rem 0 0; padding: 0; list-style: none }
 p { margin: 0.5rem 0 0; color: var(--gold); font-size: 0.9rem }
 
-li {
+li { margin: 0 }
+
+li button.recipe {
   display: grid;
   grid-template-columns: repeat(7, 1fr);
-  margin: 0;
+  gap: 0;
+  width: 100%;
+  height: 2.25rem;
+  min-height: 0;
+  padding: 0 0.5rem;
+  border-color: var(--line);
   font-size: 0.95rem;
   font-variant-numeric: lining-nums tabular-nums;
-  text-align: center;
+  font-weight: 400;
 }

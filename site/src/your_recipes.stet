@@ -1,7 +1,13 @@
 // The list of the bowls that you've filled.
+import browser
+import ./bowl { Recipe }
+import ./controls { Button }
 import ./link
 import ./rose/rings
 import ./saving
+
+// This loads the page again, which the router wouldn't do for an ordinary link.
+fn choose(recipe: Recipe) { window.location.assign("?recipe={link.write(recipe)}") }
 
 pub view YourRecipes() {
   if saving.recipes.is_empty() { return }
@@ -11,9 +17,11 @@ pub view YourRecipes() {
     <ol>
       for recipe in saving.recipes key link.write(recipe) {
         <li>
-          for index, grams in recipe.handfuls key index {
-            <span class="handful" style.--hue={rings.hues[index]}>"{grams} "</span>
-          }
+          <Button class="recipe" title="Start again with this recipe" on.press={choose(recipe)}>
+            for index, grams in recipe.handfuls key index {
+              <span class="handful" style.--hue={rings.hues[index]}>"{grams} "</span>
+            }
+          </Button>
         </li>
       }
     </ol>
