@@ -15,6 +15,9 @@
 
 html, body { background: var(--night); overflow-x: clip }
 
+/* Otherwise the buttons would move sideways when a long list brings a scrollbar. */
+html { scrollbar-gutter: stable }
+
 main {
   background: none;
   color: var(--flour);
