@@ -68,16 +68,21 @@ pub fn catch_up() {
   @caught_up_at += Duration.from_ms(elapsed)
   sung = speaker.milliseconds_played() - @sound_counted
   @sound_counted += sung
-  if @stage == :playing { @backlog.pass(timekeeping.time_to_make_up(elapsed, sung), edit @round) }
+  if @stage == :playing {
+    @backlog.pass(timekeeping.time_to_make_up(elapsed, sung), edit @round)
+  }
 }
 
 // The choir won't come back to a bowl that it has finished, so the round has to go to the choir's.
 // That's usually a few milliseconds away.
 pub fn keep_up_with(bowls_sung: Size) {
+  // The round that the choir refused may have had a press in it, so it's always given another.
+  claim @cue != old @cue
+
+  catch_up_and_cue()
   bowls_behind = bowls_sung - @round.bowls_finished
   if @is_behind or bowls_behind <= 0 { return }
   @backlog.pass(bowls_behind * score.length - @round.time, edit @round)
-  catch_up_and_cue()
 }
 
 // Between strides, the page can draw and answer. This goes on during a pause, and in a hidden tab.

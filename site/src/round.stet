@@ -35,7 +35,11 @@ pub fn Round.new(seed: Int, gift: Recipe? = none, yours: [Recipe] = []) -> Round
 
   founder = match gift {
     none => Cook { generation: 1, recipe: first_recipe }
-    some(recipe) => Cook { generation: 1, recipe, who: if yours.has(recipe) { :you } else { :friend } }
+    some(recipe) => Cook {
+      generation: 1,
+      recipe,
+      who: if yours.has(recipe) { :you } else { :friend },
+    }
   }
 
   Round { family: Family(founder), author: founder, rng: random.new(seed) }

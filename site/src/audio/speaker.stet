@@ -84,7 +84,10 @@ task sing {
       it.bowls_finished()
     })
 
-    performance.keep_up_with(bowls_sung)
+    if round is some(given) and given.bowls_finished < bowls_sung {
+      performance.keep_up_with(bowls_sung)
+    }
+
     await until performance.cue != cue
   }
 }
