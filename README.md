@@ -8,7 +8,6 @@ It's written in Stet, whose pages are experimental. It has only been tried in Ch
     stet prove          # proves the claims
     stet test           # runs the tests, which need Node 22.15 and Chromium
     stet test --scripts # also listens to the built page, which needs Python 3.10
-    stet build && SITE=site/tmp/site slow/stuck.py  # sticks the page for two real minutes
     stet release        # writes the site to site/dist
 
 Sound needs https or localhost. Anywhere else, the page says so and plays in silence.
@@ -23,19 +22,19 @@ Sound needs https or localhost. Anywhere else, the page says so and plays in sil
 
 - **Listen** starts the round. It goes on in a hidden tab until you pause it, and waits while your device sleeps. If the page gets stuck, as behind a print dialog, the choir sings on and the window catches up. That takes about two seconds for each hour, and anything that you press meanwhile counts once it has.
 - **Hold Space,** or the button, to pour a handful of your own at 250 g a second. The choir holds its note until you've caught up, and then follows you. Your seventh handful is judged by feel, however long you hold.
-- **A bare click** on the button, as some voice controls send, takes hold, and the next lets go. That hold also ends when its handful does.
+- **A bare click** on the button, as some voice controls send, takes hold, and the next lets go. That hold also ends when its handful does. One that begins in the unison waits for the next bowl, as a key does.
 - A handful is never less than a pinch of 30 g, so the flour stops in time to leave one for each that's still to come.
 - Nothing interrupts the closing unison. If you press afresh once the last handful has begun to fall, and hold on through the unison, you pour the next bowl. A key that's still down from your seventh handful starts no new bowl, and your granddaughter sings next.
 - If you stop for eight seconds, your bowl is finished for you in even handfuls. You can take over again.
 - Your descendants then learn from you, and the gold studs on the rim keep your notes. **Copy a link to your recipe** starts a friend's family with the last bowl that you filled.
 - **Your recipes** lists the last ten different bowls that you filled, newest first, and is hidden while it's empty. A bowl goes in as soon as it's full, even if it was finished for you, and one that's already there moves to the top. Nobody else's goes in.
-- The browser keeps the list, and its tabs share it. If saving is refused, or what's saved is damaged, the page still plays.
+- The browser keeps the list, and its tabs share it. If saving is refused, or what's saved is damaged, the page still plays. A damaged recipe is left out, and costs no other. A bowl that couldn't be saved is listed, with a notice, only until the page next loads, which choosing a recipe does too.
 - Choosing a recipe starts the page afresh with it, as its link does, and doesn't reorder the list. If a link's recipe is in your list, its first cook is "You" and the copy button offers it. Without a link, the page opens with Agnes.
 
 ## The rules it keeps
 
 **Every bowl ends with the same amount of flour, so the closing unison is perfect.**
-- Proved: seven handfuls always weigh exactly 1200 g, whether they were learned, poured by you or read from a link. From the moment the last handful lands until the bowl ends, every voice is at exactly 1200 cents, including yours. Nothing that you pour can cut that short or send the choir back.
+- Proved: seven handfuls always weigh exactly 1200 g, and each is at least a pinch, whether they were learned, poured by you, or read from a link or from whatever was saved. From the moment the last handful lands until the bowl ends, every voice is at exactly 1200 cents, including yours. Nothing that you pour can cut that short or send the choir back.
 - Proved: the music only ever waits for your unfinished bowl, and if you leave that alone, it's full within 18 seconds.
 - Only tested: that the samples form one pure tone, in which no voice cancels another, on the left, on the right and on a mono speaker. So are the eight seconds before you're helped, and the evenness of those handfuls.
 
@@ -48,21 +47,28 @@ Sound needs https or localhost. Anywhere else, the page says so and plays in sil
 
 **Old voices fade so gradually that you never catch one leaving.**
 - Proved: the loudness that the synthesizer is given for a family member never rises, and never falls faster than 1.5% of a full voice a second, apart from rounding. It's at 1% or less for her last fourteen seconds, and she's only dropped once it's zero.
-- Proved: when the page catches up after a gap, it moves the round on by no more than the sound's clock counted, or two seconds if that's more. Reading the clocks is only tested.
+- Proved: when the page catches up after a gap, it moves the round on by no more than the sound's clock counted, or two seconds if that's more. Reading the clocks is only tested, and so is going on to a bowl that the choir has already begun.
+- Proved: every voice that the synthesizer is handed goes to a tone, however large the crowd. That each is then heard at her loudness is only tested, in crowds of up to 32.
 - Only tested: that the samples follow that loudness for her whole life, without a click or clipping, and that no ring jumps when one goes. The choir's breath between bowls is separate from the fade, and so is a voice's drift to one side.
 - Only tested: a large crowd softens so as not to clip, and even then no voice loses more than 3% of a full one in a second.
 - Only tested: the echo makes some notes louder than others, but leaves each with over half its strength, in either ear and at five sample rates.
 
 **However long the page was stuck, the choir never goes back to a bowl that it has finished.**
 - Proved: neither singing nor any round that it's given takes the choir to an earlier bowl. Given such a round, or none, it keeps its own.
-- Proved: after a gap of over two seconds, the round is owed all the time that the sound's clock counted. None of that is lost, and each stride leaves less.
-- Only tested: that the round then comes to just where the choir's is, with your presses in order, and that it goes on to the choir's bowl if the clocks missed one. That the choir gets no round until then is only heard by slow/stuck.py, and only if it would have been sent back far enough to miss its unison.
+- Proved: after a gap of over two seconds, the round is owed all the time that the sound's clock counted. Each stride leaves less, and loses none. The last stride is only tested, if presses are waiting for it.
+- Only tested: that the round comes to just where the choir's is, with your presses in order, that the choir is left alone until then, and that the page goes on to the choir's bowl if its clocks missed one.
 
 **What you pour is kept, and passed down.**
 - Proved: no press, release or wait changes a handful that you've poured. Letting go while you pour adds what has fallen, or a pinch if that's more. When your turn ends, you join the family with that bowl.
 - Proved: the next bowl starts as yours if you pressed after the last handful began and haven't let go. Otherwise a granddaughter sings it. The press that pours your seventh handful never counts.
-- Proved: the recipe that the round offers for a link is your latest full bowl, from the moment that it's full.
-- Only tested: turning keys and fingers into presses, so that a key which stays down or repeats is just one, and the 250 g a second.
+- Proved: the recipe that the round offers for a link is your latest full bowl, from the moment that it's full. Until you fill one, it's the link's recipe if that's in your list, and otherwise there's none.
+- Only tested: that the button shows and copies it, at each stage of a bowl and long after your voice has faded.
+- Only tested: turning keys, fingers and bare clicks into presses, so that none counts twice, and the 250 g a second.
+
+**A bowl that you've filled stays in your list until ten newer ones have pushed it out.**
+- Proved: the list has at most ten recipes, and no two are the same. Adding one puts it on top and keeps the others in order. Only the tenth can go, and only for one that wasn't there.
+- Only tested: that each of your bowls is added, and nobody else's, and that what's saved reads back gram for gram.
+- Only tested: sharing between tabs. A browser has no lock on its storage, so a tab looks again a quarter of a second after it saves, and puts its bowl back if another tab wrote over it.
 
 **Each generation sings slightly different measures.**
 - Proved: each note of a granddaughter's recipe is less than a semitone from that of the bowl before hers, which may be yours.
@@ -72,9 +78,10 @@ Sound needs https or localhost. Anywhere else, the page says so and plays in sil
 ## Where the checks stop
 
 - The proofs cover calls that return, so they don't rule out a panic. Those about passing time are on `Round.tick`, which is one millisecond, and on `Round.advance`, which the page and the choir call. That's proved to be so many ticks and nothing else, assuming that each returns. The claims about the cue rely on Stet's experimental model of a page.
-- Counting milliseconds from the page's clock and from the samples is only tested. So are the controls, the captions, the recipe book and the links.
+- Counting milliseconds from the page's clock and from the samples is only tested. So are the controls, the captions, the recipe book, the list and the links.
 - A page test has no audio thread, so test/speaker.py plays the built page in Chromium, at 44.1 and 48 kHz, and listens at the destination. It checks your note and Agnes's, the pause, the volume, the unison after the echo, and that a stalled sound catches up with the window.
-- The other scripts in test/ check the echo, the weights that are carved in the frame, the notices for no sound and a refused clipboard, and a page that's stuck or paused. Sleep is imitated by moving the page's clock, and hasn't been tried on a real laptop.
+- The other scripts in test/ check the echo, the weights that are carved in the frame, a browser that refuses sound, the clipboard and storage, the scrollbar, and a page that's stuck or paused. Sleep and long gaps are imitated by moving the clocks. Sleep hasn't been tried on a real laptop, nor a bare click from a real voice control.
+- slow/stuck.py sticks the page for two real minutes, and listens for the unison. `stet test` doesn't run it, so run `stet build && SITE=site/tmp/site slow/stuck.py`.
 - Nothing checks the decoration. The timbre, the hiss and the echo haven't been judged by ear.
 
 ## The code
@@ -85,9 +92,9 @@ In site/src:
 |-|-|
 | bowl, learning, fading, family, score, turn, voice, round, timekeeping, backlog, keepsakes | The rules, with their claims. A `Round` is the whole piece as one value |
 | story, link | The captions, and recipes as they're written in links |
-| performance, sharing | The page's state |
-| app, controls, recipe_book | The views |
+| performance, sharing, saving | The page's state |
+| app, controls, recipe_book, your_recipes | The views |
 | rose/ | The window |
 | audio/ | The synthesizer, which runs a copy of the `Round` on the audio thread |
 
-The page uses Stet's look, its icons and extra/data_table. It leaves out widgets/shortcuts, which runs a command on a press, since the only key here has to be held and let go.
+The page uses Stet's look, its icons and extra/data_table. It leaves out widgets/shortcuts, which runs a command on a press, since the only key here has to be held and let go. "Your recipes" doesn't use extra/data_table, since each of its rows is one button, with no columns to head or sort.
