@@ -1,4 +1,4 @@
-import test_tabs { BrowserTab, css, role, wait }
+import test_tabs { BrowserTab, css, open_tab, role, wait }
 import ./helpers { listening, opened, pour, rows, sparingly }
 
 with test_tabs
@@ -17,9 +17,10 @@ test "the link to your recipe starts a friend's family with it" {
 
   address = "/?recipe=100-200-100-200-100-260-240"
   expect tab.copied()?.ends_with(address) == true
-  tab.visit(address)
-  expect rows(tab) == ["A friend 100 200 100 200 100 260 240 1200"]
-  expect tab.texts(css("h2")) == ["A friend poured this for you"] and tab.count(role(:alert)) == 0
+  friend = open_tab(address, browser: "friend")
+  expect rows(friend) == ["A friend 100 200 100 200 100 260 240 1200"]
+  expect friend.texts(css("h2")) == ["A friend poured this for you"]
+  expect friend.count(role(:alert)) == 0
 }
 
 test "the link is to your new bowl as soon as it's full, even if you pause there" {
