@@ -16,7 +16,7 @@
 html, body { background: var(--night); overflow-x: clip }
 
 /* Otherwise the buttons would move sideways when a long list brings a scrollbar. */
-html { scrollbar-gutter: stable }
+html { overflow-y: scroll }
 
 main {
   background: none;
