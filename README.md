@@ -31,6 +31,17 @@ Sound needs https or localhost. Anywhere else, the page says so and plays in sil
 - The browser keeps the list, and its tabs share it. If saving is refused, or what's saved is damaged, the page still plays. A damaged recipe is left out, and costs no other. A bowl that couldn't be saved is listed, with a notice, only until the page next loads, which choosing a recipe does too.
 - Choosing a recipe starts the page afresh with it, as its link does, and doesn't reorder the list. If a link's recipe is in your list, its first cook is "You" and the copy button offers it. Without a link, the page opens with Agnes.
 
+### Hearing one cook, and the original
+
+- **Single out a cook** by clicking or tapping her ring or her row, or by tabbing to her name and pressing Enter or Space. Choosing her again, Escape or **Hear everyone** ends it. Her ring is edged in white, and stays wide enough to read until her last three seconds.
+- She sings in the middle, as a full voice until she's 70 seconds old, and then falls evenly to silence at 140. Every other cook sings at a tenth of her usual strength, and comes evenly back to all of it over the chosen one's last 14 seconds. Then nobody is singled out.
+- A line names her, and gives how many cents each of her notes is above or below the gold studs.
+- Until your turn is over, your voice isn't lowered, and can't be chosen. You then join the family as any newcomer does, at a tenth. That happens in the silence between two bowls.
+- **Sing the original** adds a full voice that sings the recipe on the gold studs, on the beat. It never ages and is never lowered. It has the innermost ring, edged in gold, and the last row. It counts in the unison, but it teaches nobody, can't be singled out and never goes into your list. When the studs move, which is only between bowls, it moves with them.
+- Both work before Listen, in a pause and while the window is catching up, and neither starts the music. They start off, and aren't saved or put in links. A change takes half a second, or no time if the music isn't playing.
+- A large crowd softens just as much whoever is singled out. It softens a little more for the original.
+- The bowl in the middle and the carved weights are always the youngest cook's. The weights are never smaller than 11 px.
+
 ## The rules it keeps
 
 **Every bowl ends with the same amount of flour, so the closing unison is perfect.**
