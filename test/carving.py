@@ -4,9 +4,10 @@ import math
 import sys
 
 sys.dont_write_bytecode = True
-from page import opened, pour_the_largest_handful, tap, wait_until
+from page import expect, opened, pour_the_largest_handful, tap, wait_until
 
-# This keeps the words that have been drawn since a canvas was last cleared, and where they are.
+# This keeps the words that have been drawn since a canvas was last cleared, where they are, and
+# how large they are on the page.
 READER = """{
   const pen = CanvasRenderingContext2D.prototype;
   const clearRect = pen.clearRect;
@@ -18,6 +19,9 @@ READER = """{
     const place = this.getTransform().transformPoint({ x, y });
     const middle = this.canvas.width / 2;
     this.canvas.carved.push([words, place.x - middle, middle - place.y]);
+    const { a, b } = this.getTransform();
+    const scale = Math.hypot(a, b) * this.canvas.getBoundingClientRect().width / this.canvas.width;
+    this.canvas.typeSize = scale * parseFloat(this.font.match(/[\\d.]+px/));
   };
 }"""
 
@@ -32,9 +36,22 @@ def is_carved(tab, handfuls):
     return all(abs(pitch - middle) < 1 for pitch, middle in zip(pitches, middles))
 
 
+def check_type_size(tab, height):
+    size = {"width": 390, "height": height, "deviceScaleFactor": 3, "mobile": True}
+    tab.call("Emulation.setDeviceMetricsOverride", **size)
+    for _ in range(3):
+        tab.evaluate("new Promise(requestAnimationFrame)")
+    pixels = tab.evaluate("document.querySelector('#glass').typeSize")
+    expect(f"at 390 by {height}, they're at least 11 px", 11 <= pixels < 12)
+
+
 with opened("with a reader for its canvas", READER) as tab:
     agnes = [204, 112, 182, 204, 182, 134, 182]
     wait_until("Agnes's weights are carved", lambda: is_carved(tab, agnes))
+
+    # The window shrinks with the page's height too.
+    for height in [480, 664, 844]:
+        check_type_size(tab, height)
     pour_the_largest_handful(tab)
     tap(tab, 6)
     wait_until("yours take their place", lambda: is_carved(tab, [1020, 30, 30, 30, 30, 30, 30]))
