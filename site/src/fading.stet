@@ -6,6 +6,11 @@ pub const full_loudness = 1_000_000
 // How long a cook has been singing.
 pub type Age = Int where 0 <= it <= lifetime
 
+// In millionths.
+pub type Share = Int where 0 <= it <= full_loudness
+
+pub fn fraction(share: Share) -> F64 { F64(share) / F64(full_loudness) }
+
 // The curve flattens as it nears silence, so the end of a voice is the hardest part to notice.
 pub fn loudness(age: Age) -> Int {
   claim 0 <= result <= full_loudness
@@ -33,3 +38,19 @@ pub spec fn is_gradual(before: Age, after: Age) -> Bool {
 }
 
 expect loudness(70_000) == 250_000
+
+// From here on `loudness` rounds to zero, and she may be dropped.
+const silent_age = 139_861
+
+// A cook who's singled out is a full voice for half of her life, and then falls evenly. Her last
+// three seconds are a shade steeper, so that she's silent as soon as she would have been.
+pub fn chosen_loudness(age: Age) -> Share {
+  even = min((lifetime - age) * full_loudness / (lifetime / 2), full_loudness)
+  min(even, 15 * max(silent_age - age, 0))
+}
+
+// How much of their usual strength the others have, beside a chosen cook of this age.
+pub fn share_beside(age: Age) -> Share {
+  tenth = full_loudness / 10
+  full_loudness - (full_loudness - tenth) * min(lifetime - age, 14_000) / 14_000
+}
