@@ -1,8 +1,9 @@
 // Turns a round into samples. It runs on the audio thread, and moves its own copy of the round on,
 // so a busy or hidden page can't make it stumble.
+import ../listening { Listening }
+import ../part { Part }
 import ../round { Round }
 import ../score
-import ../voice { Voice }
 import ./hiss { Hiss }
 import ./tone { Blend, Tone }
 
@@ -18,6 +19,7 @@ const softening_per_second = 0.015
 pub type Choir {
   sample_rate: F64,
   round: Round,
+  listening: Listening,
   crowd_gain: F64,
   is_singing: Bool = true,
   spare_milliseconds: F64 = 0.0,
@@ -25,8 +27,8 @@ pub type Choir {
   hiss: Hiss = Hiss(),
 }
 
-pub fn Choir.new(round: Round, sample_rate: F64) -> Choir {
-  Choir { sample_rate, round, crowd_gain: gain_for_crowd(round.voices()) }
+pub fn Choir.new(round: Round, sample_rate: F64, listening: Listening = Listening()) -> Choir {
+  Choir { sample_rate, round, listening, crowd_gain: gain_for_crowd(listening.parts(round)) }
 }
 
 // It hasn't returned to a bowl that it had finished.
@@ -52,6 +54,13 @@ pub fn Choir.follow(edit self, round: Round?, is_singing: Bool) {
   @is_singing = is_singing
 }
 
+// This doesn't wait for the page to catch up, as a round has to.
+pub fn Choir.be_heard_as(edit self, listening: Listening) {
+  claim identical(self, Choir { ..old self, listening })
+
+  @listening = listening
+}
+
 // Fills a block in which left and right samples alternate.
 pub fn Choir.fill(edit self, edit block: [F32]) {
   claim @never_went_back(old self)
@@ -59,29 +68,32 @@ pub fn Choir.fill(edit self, edit block: [F32]) {
   seconds = F64(block.size / 2) / @sample_rate
   if @is_singing { @keep_time(seconds) }
 
-  voices = @round.voices()
-  @make_room(voices, seconds)
+  parts = @listening.parts(@round)
+  @make_room(parts, seconds)
   blend = @blend(seconds)
   block.fill(0.0)
-  @sing(voices, blend, edit block)
+  @sing(parts, blend, edit block)
 
-  pouring = voices.sum(voice => if voice.is_pouring { voice.loudness() } else { 0.0 })
+  pouring = parts.sum(part => if part.voice.is_pouring { part.loudness() } else { 0.0 })
   @hiss.pour(0.9 * pouring.sqrt() * blend.gain, seconds, edit block)
 }
 
 fn Choir.keep_time(edit self, seconds: F64) {
   due = @spare_milliseconds + 1000.0 * seconds
-  @round.advance(due.floor().to_int_clamped())
+  milliseconds = due.floor().to_int_clamped()
+  @round.advance(milliseconds)
+  @listening.pass(milliseconds)
   @spare_milliseconds = due - due.floor()
 }
 
-fn gain_for_crowd(voices: [Voice]) -> F64 {
-  largest_crowd / max(voices.sum(voice => voice.loudness()), largest_crowd)
+// This goes by their usual strengths, since those who are lowered may come back at any moment.
+fn gain_for_crowd(parts: [Part]) -> F64 {
+  largest_crowd / max(parts.sum(part => part.voice.loudness()), largest_crowd)
 }
 
-fn Choir.make_room(edit self, voices: [Voice], seconds: F64) {
+fn Choir.make_room(edit self, parts: [Part], seconds: F64) {
   step = softening_per_second * seconds
-  @crowd_gain = gain_for_crowd(voices).clamp(@crowd_gain - step, @crowd_gain + step)
+  @crowd_gain = gain_for_crowd(parts).clamp(@crowd_gain - step, @crowd_gain + step)
 }
 
 fn Choir.blend(self, seconds: F64) -> Blend {
@@ -89,15 +101,16 @@ fn Choir.blend(self, seconds: F64) -> Blend {
   Blend { seconds, gain: if @is_singing { gain } else { 0.0 }, unison: score.unison(@round.time) }
 }
 
-fn Choir.sing(edit self, voices: [Voice], blend: Blend, edit block: [F32]) {
+fn Choir.sing(edit self, parts: [Part], blend: Blend, edit block: [F32]) {
   // However large the crowd, every voice is sung.
-  claim every voice in voices { Tone.sing(voice: voice) called }
+  claim every part in parts { Tone.sing(part: part) called }
 
-  @tones.retain((generation, _) => voices.any(voice => voice.generation == generation))
+  @tones.retain((generation, _) => parts.any(part => part.voice.generation == generation))
   var leading_phases = Map<Int, F64>()
-  for voice in voices {
+  for part in parts {
+    voice = part.voice
     edit tone = @tones.get_or_insert(voice.generation, Tone(voice))
     leading_phase = leading_phases.get_or_insert(voice.level, tone.phase)
-    tone.sing(voice, leading_phase, blend, edit block)
+    tone.sing(part, leading_phase, blend, edit block)
   }
 }

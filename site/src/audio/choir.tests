@@ -2,6 +2,7 @@
 import math { tau }
 import ../bowl
 import ../family { Cook }
+import ../voice { Voice }
 
 const rate = 16_000.0
 
@@ -254,7 +255,7 @@ fn solo(voice: Voice, channel: Channel) -> List<F64> {
   var choir = choir_at(0), block = List.filled(8000, F32(0.0))
   for _ in 0..3 {
     block.fill(0.0)
-    choir.sing([voice], Blend { seconds: 0.25, gain: 1.0, unison: 0.0 }, edit block)
+    choir.sing([Part.usual(voice)], Blend { seconds: 0.25, gain: 1.0, unison: 0.0 }, edit block)
   }
 
   List.filled_by(4000, frame => heard(channel, F64(block[2 * frame]), F64(block[2 * frame + 1])))
@@ -400,7 +401,7 @@ test "every voice in a crowd of any size is heard at her own loudness, in both e
   var choir = choir_at(0), block = List.filled(64_000, F32(0.0))
   for _ in 0..2 {
     block.fill(0.0)
-    choir.sing(voices, Blend { seconds: 2.0, gain: 1.0, unison: 1.0 }, edit block)
+    choir.sing(voices.map(Part.usual), Blend { seconds: 2.0, gain: 1.0, unison: 1.0 }, edit block)
   }
 
   for side in 0..2 {
@@ -409,4 +410,120 @@ test "every voice in a crowd of any size is heard at her own loudness, in both e
       expect strength(samples, voice.level).is_near(voice.loudness(), 0.002)
     }
   }
+}
+
+// As on the page, the choir is only told by `be_heard_as`.
+fn Choir.choose(edit self, generation: Int) {
+  var page = copy @listening
+  page.choose(generation, @round)
+  @be_heard_as(page)
+}
+
+// The first cook has her high notes to herself, since the others descend from your pinches.
+fn choir_with_high_elder(age: Int) -> Choir {
+  var round = crowded_round(1)
+  round.advance(age - round.family.cooks[2].age)
+  Choir(round, rate)
+}
+
+// The strength of a note over the next 480 ms, as a share of a full voice.
+fn Choir.share(edit self, cents: Int, channel: Channel = :mono) -> F64 {
+  strength(tapered(@record(480, channel)), cents) / 0.13
+}
+
+// Sings on until everyone is holding her first note.
+fn Choir.reach_first_note(edit self) {
+  while not (2300 <= @round.time < 2308) { @sing_on(8) }
+}
+
+test "a chosen cook is heard in the middle, as a full voice until 70 seconds and then falling" {
+  var choir = choir_with_high_elder(each(30_000, 58_000, 86_000, 114_000))
+  choir.choose(1)
+  choir.sing_on(1000)
+  choir.reach_first_note()
+
+  // This is for the middle of the recording, less the 30 ms by which a tone's swell trails.
+  age = choir.round.family.cooks[choir.round.family.cooks.size - 1].age + 480 / 2 - 30
+  expected = min(F64(140_000 - age) / 70_000.0, 1.0)
+  expect choir.share(900, each(Channel.all)).is_near(expected, 0.002)
+}
+
+test "another cook is heard at a tenth, and at all of her strength once you hear everyone" {
+  channel = each(Channel.all)
+  var usual = choir_with_high_elder(30_000), lowered = choir_with_high_elder(30_000)
+  for expected in [0.1, 1.0] {
+    lowered.choose(3)
+    usual.reach_first_note()
+    lowered.reach_first_note()
+    expect (lowered.share(900, channel) / usual.share(900, channel)).is_near(expected, 0.002)
+  }
+}
+
+test "you're heard as strongly beside a chosen cook as with nobody chosen, even in a crowd" {
+  round = crowded_round(each(1, 8))
+  shares = [false, true].map(is_chosen => {
+    var choir = Choir(round, rate)
+    if is_chosen { choir.choose(1) }
+    choir.sing_on(1000)
+    choir.pour(500)
+    choir.sing_on(1000)
+    choir.share(500)
+  })
+
+  expect shares[0] > 0.5 and shares[1].is_near(shares[0], 0.002)
+}
+
+test "the hiss is lowered with the cooks whose flour it is" {
+  // Five cooks have begun their first handfuls, and Agnes is yet to.
+  hisses = [false, true].map(is_chosen => {
+    var choir = choir_at(112_000)
+    if is_chosen { choir.choose(1) }
+    choir.sing_on(1400)
+    power(treble(treble(choir.record(104, :mono))))
+  })
+
+  expect (hisses[1] / hisses[0]).is_near(0.1, 0.01)
+}
+
+// How sharply the wave bends, which a click would add to.
+fn roughness(samples: [F64]) -> F64 { peak(treble(treble(samples))) }
+
+// Six cooks are humming the low note, and the oldest are far to either side.
+fn humming_choir() -> Choir {
+  var choir = choir_at(70_000)
+  choir.sing_on(504)
+  choir
+}
+
+test "choosing makes no click, however quickly you change your mind" {
+  channel = each(Channel.left, Channel.right)
+  rest = each(8, 104, 240)
+  var choir = humming_choir()
+  var samples = choir.record(8, channel)
+  for generation in [1, 2, 2] {
+    choir.choose(generation)
+    samples.extend(choir.record(rest, channel))
+  }
+
+  var left_alone = humming_choir()
+  expect roughness(samples) <= 1.1 * roughness(left_alone.record(720, channel))
+}
+
+test "with a cook singled out, every voice fades gradually until after she has gone" {
+  set_time_limit(120s)
+  var choir = Choir(crowded_round(each(0, 5)), rate)
+  choir.choose(1)
+  choir.sing_on(800)
+  choir.expect_gradual(145_000 / 8)
+  expect choir.listening.singled_out(choir.round) is none
+}
+
+test "a crowd that comes back all at once doesn't clip" {
+  set_time_limit(120s)
+  channel = each(Channel.left, Channel.right)
+  var choir = Choir(crowded_round(14), rate)
+  choir.choose(choir.round.family.youngest().generation)
+  choir.sing_on(28_000 + each(0, 10_000))
+  choir.listening.hear_everyone(choir.round)
+  expect peak(choir.record(4000, channel)) < 1.0
 }

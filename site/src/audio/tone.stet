@@ -2,6 +2,8 @@
 // you hear comes from the differences between recipes.
 import math { tau }
 import ../bowl
+import ../fading
+import ../part { Part }
 import ../voice { Voice }
 
 const low_note_hertz = 264.0
@@ -24,6 +26,7 @@ pub type Tone {
   pub readonly gain: F64 = 0.0,
   chime: F64 = 0.0,
   brightness: F64 = 0.0,
+  prominence: F64 = 0.0,
   was_pouring: Bool = false,
 }
 
@@ -31,17 +34,18 @@ pub fn Tone.new(voice: Voice) -> Tone { Tone { cents: F64(voice.level) } }
 
 // Adds her voice to a block of samples, in which left and right alternate. `leading_phase` is that
 // of the youngest cook who's on the same note, which may be herself.
-pub fn Tone.sing(edit self, voice: Voice, leading_phase: F64, blend: Blend, edit block: [F32]) {
-  (first_gain, first_brightness) = (@gain, @brightness)
-  @follow(voice, blend)
+pub fn Tone.sing(edit self, part: Part, leading_phase: F64, blend: Blend, edit block: [F32]) {
+  (first_gain, first_brightness, first_prominence) = (@gain, @brightness, @prominence)
+  @follow(part, blend)
 
   frames = block.size / 2
   step = (hertz(@cents) * blend.seconds + @nudge(leading_phase, blend.seconds)) / F64(frames)
-  pan = seat(voice) * (1.0 - blend.unison)
+  usual_pan = seat(part.voice) * (1.0 - blend.unison)
   for frame in 0..frames {
-    part = F64(frame + 1) / F64(frames)
+    done = F64(frame + 1) / F64(frames)
     @phase += step
-    sample = mix(first_gain, @gain, part) * wave(@phase, mix(first_brightness, @brightness, part))
+    sample = mix(first_gain, @gain, done) * wave(@phase, mix(first_brightness, @brightness, done))
+    pan = usual_pan * (1.0 - mix(first_prominence, @prominence, done))
     block[2 * frame] += F32(sample * (1.0 - pan))
     block[2 * frame + 1] += F32(sample * (1.0 + pan))
   }
@@ -49,17 +53,21 @@ pub fn Tone.sing(edit self, voice: Voice, leading_phase: F64, blend: Blend, edit
   @phase -= @phase.floor()
 }
 
-fn Tone.follow(edit self, voice: Voice, blend: Blend) {
+fn Tone.follow(edit self, part: Part, blend: Blend) {
+  voice = part.voice
   @cents = approach(@cents, F64(voice.level), blend.seconds / glide)
-  @gain = approach(@gain, voice.loudness() * blend.gain, blend.seconds / swell)
+  @gain = approach(@gain, part.loudness() * blend.gain, blend.seconds / swell)
+  @prominence = approach(@prominence, fading.fraction(part.prominence), blend.seconds / swell)
 
   // The glass rings a little as a handful lands.
   has_landed = @was_pouring and not voice.is_pouring
   @chime = if has_landed { 1.0 } else { approach(@chime, 0.0, blend.seconds / chime_decay) }
   @was_pouring = voice.is_pouring
 
-  // A voice darkens with age, and loses its overtones altogether in the unison.
-  brightness = (0.35 + 0.65 * voice.loudness()) * (0.7 + @chime) * (1.0 - blend.unison)
+  // A voice darkens with age, but not by being lowered. It loses its overtones altogether in the
+  // unison.
+  vigor = max(voice.loudness(), part.loudness())
+  brightness = (0.35 + 0.65 * vigor) * (0.7 + @chime) * (1.0 - blend.unison)
   @brightness = approach(@brightness, brightness, blend.seconds / glide)
 }
 
@@ -69,7 +77,7 @@ fn Tone.nudge(self, leading_phase: F64, seconds: F64) -> F64 {
   approach(0.0, gap - gap.round(), seconds / falling_into_step)
 }
 
-// A cook starts in the middle, and drifts off to one side as she fades.
+// A cook starts in the middle, and drifts off to one side as she fades, unless she's singled out.
 fn seat(voice: Voice) -> F64 {
   side = if voice.generation % 2 == 0 { 0.75 } else { -0.75 }
   side * (1.0 - voice.loudness()).sqrt()
