@@ -94,10 +94,38 @@ main .recipe-book { border: 0; background: none; box-shadow: none }
 }
 
 .recipe-book thead th { border-bottom: 1px solid var(--line); font-style: italic }
-.recipe-book tr > :first-child { width: 17% }
-.recipe-book tr > :last-child { width: 15% }
+.recipe-book tr > :first-child { width: 18% }
+.recipe-book tr > :last-child { width: 16% }
 .recipe-book tbody tr > :first-child { color: var(--flour) }
 .recipe-book tbody tr > :last-child { color: var(--gold) }
+
+.recipe-book tr:has(.cook[aria-disabled=false]:hover) { background: rgb(244 236 220 / 0.06) }
+
+.recipe-book tr:has(.cook[aria-pressed=true]) {
+  border-radius: 0.2rem;
+  outline: 2px solid white;
+  outline-offset: -2px;
+  background: rgb(244 236 220 / 0.16);
+}
+
+.recipe-book tr > :first-child { padding-left: 0.4rem }
+.recipe-book tr > :last-child { padding-right: 0.4rem }
+
+.recipe-book button.cook {
+  height: auto;
+  min-height: 0;
+  padding: 0;
+  border: 0;
+  background: none;
+  color: inherit;
+  font: inherit;
+  opacity: 1;
+}
+
+.recipe-book button.cook[aria-disabled=true] { cursor: default }
+
+/* A faded weight would lie over the row's button, and take its clicks. */
+.recipe-book span { pointer-events: none }
 
 .you { color: var(--gold); font-style: italic; font-weight: 700 }
 .handful { color: hsl(var(--hue) 40% 70%); transition: color 0.4s, text-shadow 0.4s }

@@ -1,4 +1,5 @@
 import ./controls { Controls }
+import ./listening_controls { ListeningControls }
 import ./performance
 import ./story
 import ./recipe_book { RecipeBook }
@@ -8,7 +9,10 @@ import ./your_recipes { YourRecipes }
 view Page() {
   <main
     class="dark"
-    on.keydown={if event.key == " " { controls.hold_key(event, :space_bar) }}
+    on.keydown={
+      if event.key == " " { controls.hold_key(event, :space_bar) }
+      if event.key == "Escape" { performance.hear_everyone() }
+    }
     on.keyup={
       if event.key == " " { controls.let_go(:space_bar) }
       if event.key == "Enter" { controls.let_go(:enter_key) }
@@ -23,6 +27,7 @@ view Page() {
     <Caption/>
     <Controls/>
     <div class="books">
+      <ListeningControls/>
       <RecipeBook/>
       <YourRecipes/>
     </div>

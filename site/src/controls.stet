@@ -1,4 +1,5 @@
 // The buttons, and the keys and fingers that hold them.
+import browser
 import icons { Icon }
 import ./audio/speaker
 import ./bowl { Recipe }
@@ -161,14 +162,18 @@ view PourButton(is_inviting: Bool) {
   </button>
 }
 
-// Space presses this button for someone who reached it by Tab. After a click, Space goes back to
-// pouring.
+// After a click on anything else, Space goes back to pouring. The page stays where it's scrolled to.
+pub fn return_to_pouring(event: PointerEvent) {
+  @pointer_left_at = none
+  if event.click_count > 0 { document.element("button#pour").focus(prevent_scroll: true) }
+}
+
+// Space presses this button for someone who reached it by Tab.
 pub view Button(children: view(), on.press, ...button) {
   <button
     on.keydown.space={event.stop_propagation()}
     on.click={
-      @pointer_left_at = none
-      if event.click_count > 0 { Window.focus("pour") }
+      return_to_pouring(event)
       on.press()
     }
     ...

@@ -34,3 +34,16 @@ pub fn rows(tab: BrowserTab) -> List<Text> { tab.texts(css("tbody tr:has(.handfu
 
 // A click with no key or pointer behind it, as some voice controls send.
 pub fn bare_click(tab: BrowserTab, target: Str = "Hold to pour") { tab.fire_event(target, "click") }
+
+pub fn row_of(name: Str) -> Text { css("tbody tr", showing: name) }
+
+// The names in the rows that are marked.
+pub fn chosen_rows(tab: BrowserTab) -> List<Text> { tab.texts(css("tbody [aria-pressed=true]")) }
+
+// Lets time pass unseen, apart from its last second.
+pub fn skip(tab: BrowserTab, time: Duration) {
+  tab.hide()
+  wait(time - 1s)
+  tab.show()
+  wait(1s)
+}

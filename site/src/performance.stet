@@ -4,6 +4,7 @@ import ./audio/speaker
 import ./backlog { Backlog }
 import ./bowl { Recipe }
 import ./link
+import ./listening { Listening }
 import ./round { Round }
 import ./saving
 import ./score
@@ -15,11 +16,16 @@ pub var stage = Stage.waiting
 pub var round = Round(Random.below(1_000_000_000), gift: linked_recipe(), yours: saving.recipes)
 pub live is_link_broken = router.query("recipe") is not none and linked_recipe() is none
 
+// A change to this is heard at once, even if the round is behind.
+pub var listening = Listening()
+pub live parts = @listening.parts(@round)
+pub live singled_out = @listening.singled_out(@round)
+
 var backlog = Backlog()
 pub live is_behind = not @backlog.is_empty()
 pub live is_held = @backlog.gestures.last().map(gesture => gesture == :press) else @round.is_held()
 
-// This changes whenever the sound should take a fresh copy of the round.
+// This changes whenever the sound should take a fresh copy of the round and the listening.
 pub var cue = 0
 
 var caught_up_at = Clock.monotonic()
@@ -39,6 +45,7 @@ pub fn pause() {
 
   catch_up_and_cue()
   @stage = :paused
+  settle_unless_playing()
 }
 
 pub fn press() {
@@ -56,6 +63,27 @@ pub fn release() {
   @backlog.perform(:release, edit @round)
 }
 
+pub fn choose_cook(generation: Int) {
+  claim @cue != old @cue and @stage == old @stage
+
+  catch_up_and_cue()
+  @listening.choose(generation, @round)
+  settle_unless_playing()
+}
+
+pub fn hear_everyone() {
+  claim @cue != old @cue and @stage == old @stage
+
+  catch_up_and_cue()
+  @listening.hear_everyone(@round)
+  settle_unless_playing()
+}
+
+// No time passes while the music is stopped, so a change would be left half made.
+fn settle_unless_playing() {
+  if @stage != :playing { @listening.settle() }
+}
+
 // The sound takes its copy once the caller has finished, so it gets the caller's changes too.
 fn catch_up_and_cue() {
   next_cue = @cue + 1
@@ -69,7 +97,9 @@ pub fn catch_up() {
   sung = speaker.milliseconds_played() - @sound_counted
   @sound_counted += sung
   if @stage == :playing {
-    @backlog.pass(timekeeping.time_to_make_up(elapsed, sung), edit @round)
+    milliseconds = timekeeping.time_to_make_up(elapsed, sung)
+    @backlog.pass(milliseconds, edit @round)
+    @listening.pass(milliseconds)
   }
 }
 

@@ -2,6 +2,11 @@
 import fields
 import extra/data_table
 import ./bowl { handful_count }
+import ./controls { Button }
+import ./fading
+import ./family { Cook }
+import ./listening
+import ./part { Part }
 import ./performance
 import ./rose/rings
 import ./round { Round }
@@ -13,22 +18,29 @@ data Entry {
   begun: Int,
   total: Int,
   opacity: F64,
+  can_be_chosen: Bool,
+  is_chosen: Bool,
 }
 
 Entry is fields.Fields
 
-fn entries(round: Round) -> List<Entry> {
-  round.voices().map(voice => Entry {
+fn entry_for(part: Part, round: Round, chosen: Int?) -> Entry {
+  voice = part.voice
+
+  // The listener isn't one of the family until her turn is over.
+  cook: read Cook? = round.family.cooks.first_where(cook => cook.generation == voice.generation)
+  Entry {
     generation: voice.generation,
-    // The listener isn't one of the family until her turn is over.
-    name: round.family.cooks.first_where(cook => cook.generation == voice.generation)?.name()
-      else "You",
+    name: cook?.name() else "You",
     handfuls: voice.handfuls,
     begun: voice.begun,
     total: voice.handfuls.sum(),
     // Rounding saves drawing the table again in every frame.
-    opacity: min(2.0 * rings.youth(voice), 1.0).sqrt().round_to(2),
-  })
+    opacity: max(min(2.0 * rings.youth(voice), 1.0).sqrt(), fading.fraction(part.prominence))
+      .round_to(2),
+    can_be_chosen: cook.map(listening.can_be_chosen) else false,
+    is_chosen: voice.generation == chosen,
+  }
 }
 
 fn columns() -> List<data_table.Column> {
@@ -42,7 +54,9 @@ fn columns() -> List<data_table.Column> {
 }
 
 pub view RecipeBook() {
-  live rows = entries(performance.round)
+  live rows = performance.parts.map(
+    part => entry_for(part, performance.round, performance.singled_out?.generation)
+  )
   live table = data_table.table(@rows, entry => "{entry.generation}", columns(), is_paged: false)
 
   <data_table.Table
@@ -54,7 +68,24 @@ pub view RecipeBook() {
   />
 }
 
+// As a `row-link`, it takes a click anywhere in her row.
+view NameButton(entry: Entry) {
+  <Button
+    class="plain cook row-link"
+    title="Single out this cook"
+    aria-pressed={entry.is_chosen}
+    aria-disabled={not entry.can_be_chosen}
+    on.press={performance.choose_cook(entry.generation)}
+  >
+    <span class.you={entry.name == "You"} style.opacity={entry.opacity}>{entry.name}</span>
+  </Button>
+}
+
 view Cell(entry: Entry, field: Text) {
+  if field == "name" { <NameButton entry={entry}/> } else { <Weight entry={entry} field={field}/> }
+}
+
+view Weight(entry: Entry, field: Text) {
   <span style.opacity={entry.opacity}>
     if field.to_int() is some(index) {
       if entry.handfuls.get(index) is some(grams) {
@@ -68,8 +99,6 @@ view Cell(entry: Entry, field: Text) {
       } else {
         "·"
       }
-    } else if field == "name" {
-      <span class.you={entry.name == "You"}>{entry.name}</span>
     } else {
       "{entry.total}"
     }

@@ -66,6 +66,17 @@ fn widest_gap(a: Recipe, b: Recipe) -> Int {
   widest
 }
 
+// How many cents each of her notes is above or below the gold studs.
+pub fn drift(recipe: Recipe, studs: Recipe) -> Text {
+  List
+    .filled_by(handful_count, i => signed(recipe.level_after(i + 1) - studs.level_after(i + 1)))
+    .join(" ")
+}
+
+fn signed(cents: Int) -> Text {
+  if cents > 0 { "+{cents}" } else if cents < 0 { "−{-cents}" } else { "0" }
+}
+
 fn closing(round: Round) -> Caption {
   voices = round.voices()
   heard = voices.count(voice => voice.loudness() > 0.0)

@@ -17,3 +17,8 @@ test "a cook who fell silent during a slow turn isn't counted in the unison" {
   while round.time < score.landing { round.tick() }
   expect round.voices().size == 11 and caption(round).text.contains("and 10 voices land")
 }
+
+test "a cook's drift is that of her notes, not of her handfuls" {
+  studs = recipe_of([100, 100, 100, 100, 100, 100])
+  expect drift(recipe_of([112, 85, 103, 100, 90, 100]), studs) == "+12 −3 0 0 −10 −10 0"
+}

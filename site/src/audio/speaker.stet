@@ -60,9 +60,10 @@ task sing {
 
   context = @audio else return
   (opening, sample_rate) = (performance.round, context.sample_rate)
+  first_listening = performance.listening
   var (source, choir) = await sound.keep(
     context,
-    () => Choir(opening, sample_rate),
+    () => Choir(opening, sample_rate, listening: first_listening),
     Choir.fill,
     channels: 2,
   ) else {
@@ -79,8 +80,10 @@ task sing {
     performance.catch_up()
     round = if performance.is_behind { none } else { some(performance.round) }
     (is_playing, cue) = (performance.stage == :playing, performance.cue)
+    listening = performance.listening
     bowls_sung = await choir.run((edit it) => {
       it.follow(round, is_playing)
+      it.be_heard_as(listening)
       it.bowls_finished()
     })
 

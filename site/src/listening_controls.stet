@@ -1,0 +1,24 @@
+// Says who's singled out, and offers the way back to everyone.
+import ./controls { Button }
+import ./performance
+import ./story
+
+pub view ListeningControls() {
+  // It takes the focus when "Hear everyone" goes, so that the keyboard keeps its place.
+  <section aria-label="How you listen" tabindex="-1">
+    if performance.singled_out is not none {
+      <Button class="everyone" aria-keyshortcuts="Escape" on.press={performance.hear_everyone()}>
+        "Hear everyone"
+      </Button>
+    }
+    <p class="singled-out" aria-live="polite" aria-atomic="true">
+      if performance.singled_out is some(cook) {
+        <strong>{cook.name()}</strong>
+        ", singled out. Cents from the gold studs: "
+        <span class="drift">{story.drift(cook.recipe, performance.round.author.recipe)}</span>
+      } else {
+        "Nobody is singled out. To hear one cook above the others, choose her ring or her row."
+      }
+    </p>
+  </section>
+}
