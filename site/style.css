@@ -68,6 +68,7 @@ main > * { z-index: 1 }
 .rose::after { content: ""; background: url(./ripples.svg) center / cover; will-change: transform }
 
 #glow { scale: 1.5 }
+#glass { border-radius: 50%; pointer-events: auto; touch-action: manipulation; -webkit-tap-highlight-color: transparent }
 
 .weight {
   top: 7.1cqmin;

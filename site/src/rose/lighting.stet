@@ -4,6 +4,8 @@ import ../score { Time }
 import ./rings { Ring, angle_of }
 import ./shapes { Pen, fill, stroke }
 
+const edging = 5.0
+
 // The light reaches exactly as far round as the voice has climbed.
 pub fn light_ring(pen: Pen, ring: Ring, time: Time) {
   for pane in ring.voice.panes() {
@@ -18,7 +20,8 @@ pub fn light_ring(pen: Pen, ring: Ring, time: Time) {
 fn dim(pen: Pen, ring: Ring, from: Int, to: Int, brightness: F64) {
   if from == to { return }
   shapes.sector(pen, ring.inner, ring.outer, angle_of(from), angle_of(to))
-  pen.global_alpha = 1.0 - brightness * (0.45 + 0.55 * rings.youth(ring.voice).sqrt())
+  clearness = max(rings.youth(ring.voice).sqrt(), ring.prominence)
+  pen.global_alpha = 1.0 - brightness * (0.45 + 0.55 * clearness)
   fill(pen, "#070614")
   pen.global_alpha = 1
 }
@@ -30,4 +33,12 @@ fn paint_note(pen: Pen, ring: Ring, time: Time) {
   stroke(pen, "rgb(255 240 200 / 0.25)", 10.0)
   stroke(pen, "#fff8e6", 3.5)
   pen.global_alpha = 1
+}
+
+// The lines lie just outside the ring, so that they hide none of its panes.
+pub fn edge_ring(pen: Pen, ring: Ring, color: Str) {
+  for radius in [ring.inner - edging / 2.0, ring.outer + edging / 2.0] {
+    shapes.circle(pen, shapes.center, radius)
+    stroke(pen, color, edging)
+  }
 }

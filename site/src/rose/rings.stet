@@ -2,12 +2,16 @@
 import math { tau }
 import ../bowl
 import ../fading
+import ../part { Part }
 import ../score { Time }
 import ../voice { Pane, Voice }
 
 pub const hub_radius = 104.0
 const widest_radius = 436.0
 const growing_time = 1200
+
+// As a share of a young ring's thickness.
+const thinnest_chosen = 0.35
 
 // Each handful has its own glass, in every ring.
 pub const hues: List<Int> = [222, 350, 158, 22, 275, 192, 45]
@@ -16,31 +20,47 @@ pub const hues: List<Int> = [222, 350, 158, 22, 275, 192, 45]
 const unlit = 0.26
 const afterglow = 0.5
 
-pub data Ring { voice: Voice, inner: F64, outer: F64 }
+// `prominence` is how far she has been singled out, from 0 to 1.
+pub data Ring { voice: Voice, inner: F64, outer: F64, prominence: F64 }
 
 pub fn Ring.radius_at(self, fraction: F64) -> F64 { @inner + (@outer - @inner) * fraction }
 
 // The youngest is outermost. The window swells with its first few rings, and after that each new
 // one presses the others toward the middle.
-pub fn rings_of(voices: [Voice]) -> List<Ring> {
-  total = voices.sum(thickness)
+pub fn rings_of(parts: [Part]) -> List<Ring> {
+  total = parts.sum(thickness)
   scale = (widest_radius - hub_radius) / max(total, 0.9 * total + 0.5)
   var rings = List<Ring>()
   var outer = hub_radius + total * scale
-  for voice in voices {
-    inner = outer - thickness(voice) * scale
-    rings.push(Ring { voice, inner, outer })
+  for part in parts {
+    inner = outer - thickness(part) * scale
+    rings.push(Ring {
+      voice: part.voice,
+      inner,
+      outer,
+      prominence: fading.fraction(part.prominence),
+    })
+
     outer = inner
   }
 
   rings
 }
 
+// There's none on the bowl or the rim.
+pub fn ring_at(all_rings: [Ring], radius: F64) -> Ring? {
+  all_rings.first_where(ring => ring.inner <= radius < ring.outer)
+}
+
 // A ring grows from nothing and thins to nothing, so the others never jump. The first is there from
 // the start.
-fn thickness(voice: Voice) -> F64 {
+fn thickness(part: Part) -> F64 {
+  voice = part.voice
   grown = if voice.generation == 1 { 1.0 } else { score.ease(voice.age, growing_time) }
-  grown * youth(voice).pow(0.8)
+
+  // A chosen cook is heard long after her ring would have been too thin to read.
+  held = fading.fraction(part.prominence) * min(8.0 * part.loudness(), thinnest_chosen)
+  grown * max(youth(voice).pow(0.8), held)
 }
 
 // Falls from 1 to 0 over a voice's life.

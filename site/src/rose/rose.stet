@@ -1,5 +1,7 @@
 // The round stained-glass window.
 import browser
+import ../controls
+import ../listening { Listening }
 import ../performance
 import ../round { Round }
 import ./frame
@@ -13,19 +15,26 @@ import ./shapes { Pen }
 const most_pixels = 1600
 
 pub view RoseWindow() {
-  live voices = performance.round.voices()
-
-  <div class="rose">
+  // The rows of the book do the same for a keyboard or a screen reader.
+  <div class="rose" role="presentation" on.click={choose_ring(event)}>
     <canvas id="glow" width="200" height="200" aria-hidden="true"></canvas>
     <canvas id="glazing" hidden></canvas>
     <canvas
       id="glass"
       role="img"
-      aria-label="A stained-glass window of {@voices.size.with_noun("ring", "rings")}"
+      aria-label="A stained-glass window of {performance.parts.size.with_noun("ring", "rings")}"
       on.mount={await animate(element)}
     ></canvas>
-    <p class="weight">"{@voices[0].level} g"</p>
+    <p class="weight">"{performance.parts[0].voice.level} g"</p>
   </div>
+}
+
+fn choose_ring(event: PointerEvent) {
+  controls.return_to_pouring(event)
+  from_middle = (event.x - event.width / 2.0).hypot(event.y - event.height / 2.0)
+  radius = from_middle * shapes.size / F64(document.element("canvas#glass").client_width)
+  ring = rings.ring_at(rings.rings_of(performance.parts), radius) else return
+  performance.choose_cook(ring.voice.generation)
 }
 
 fn animate(canvas: HTMLCanvasElement) {
@@ -37,7 +46,7 @@ fn animate(canvas: HTMLCanvasElement) {
     pixels = (F64(canvas.client_width) * window.device_pixel_ratio).to_int_clamped(1, most_pixels)
     was_resized = shapes.resize(pen, pixels)
     if was_resized or performance.stage == :playing or painted_cue != performance.cue {
-      paint(pen, wall, edit glazing, performance.round)
+      paint(pen, wall, edit glazing, performance.round, performance.listening)
       painted_cue = performance.cue
     }
 
@@ -45,8 +54,8 @@ fn animate(canvas: HTMLCanvasElement) {
   }
 }
 
-fn paint(pen: Pen, wall: Pen, edit glazing: Glazing, round: Round) {
-  all_rings = rings.rings_of(round.voices())
+fn paint(pen: Pen, wall: Pen, edit glazing: Glazing, round: Round, listening: Listening) {
+  all_rings = rings.rings_of(listening.parts(round))
   outermost = all_rings[0]
   shapes.clear(wall)
   sunlight.paint_glow(wall, outermost, round.time)
@@ -57,5 +66,10 @@ fn paint(pen: Pen, wall: Pen, edit glazing: Glazing, round: Round) {
   for ring in all_rings { lighting.light_ring(pen, ring, round.time) }
   sunlight.paint_sunburst(pen, outermost, round.time)
   hub.paint_hub(pen, outermost.voice, round.time)
+  chosen = listening.singled_out(round)?.generation
+  for ring in all_rings {
+    if ring.voice.generation == chosen { lighting.edge_ring(pen, ring, "white") }
+  }
+
   sunlight.paint_motes(pen, round.time)
 }

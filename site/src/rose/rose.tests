@@ -1,7 +1,7 @@
 // These tests read the window back from the canvas's pixels.
 import math { tau }
 import test_tabs { BrowserTab, TestColor, css, wait }
-import ../helpers { listening, opened, pour, rows }
+import ../helpers { chosen_rows, listening, opened, pour, rows, skip, sparingly }
 
 with test_tabs
 
@@ -228,4 +228,57 @@ test "the window grows a ring for each cook, but not while it's paused" {
   expect tab.name_of(css("#glass")) == "A stained-glass window of 1 ring"
   wait(1s)
   expect tab.name_of(css("#glass")) == "A stained-glass window of 2 rings"
+}
+
+// Taps the window at this radius, a little after three o'clock.
+fn tap_at(tab: BrowserTab, radius: F64) {
+  half = tab.bounding_box(css("#glass")).width / 2.0
+  reach = half * radius / 500.0
+  tab.finger_down(css("#glass"), half + 0.8 * reach, half + 0.6 * reach)
+  tab.finger_up()
+  wait(1s)
+}
+
+fn is_white(color: TestColor) -> Bool { min(color.r, min(color.g, color.b)) > 230 }
+
+// Whether a white line runs round the window, just outside or inside this radius.
+fn is_edged(tab: BrowserTab, radius: F64) -> Bool {
+  [-2.5, 2.5].any(offset => colors(tab, radius + offset, [50, 450, 850]).all(is_white))
+}
+
+test "a tap on a ring singles out its cook and marks it, and one on the bowl or the rim doesn't" {
+  set_time_limit(120s)
+  tab = sparingly(listening())
+  look_after(tab, 44.5s)
+  tab.resize(390, 800, pixel_ratio: 3.0)
+  button = tab.bounding_box("Hold to pour")
+
+  // These are the edges of the four rings, whose cooks are 2.5, 16.5, 30.5 and 44.5 seconds old.
+  shares = [2.5, 16.5, 30.5, 44.5].map(age => (1.0 - age / 140.0).pow(0.8))
+  edges = List.filled_by(5, i => 104.0 + 332.0 * shares[i..].sum() / (0.9 * shares.sum() + 0.5))
+  maud = (edges[1] + edges[2]) / 2.0
+  for radius in [maud, 50.0, edges[0] + 25.0] {
+    tap_at(tab, radius)
+    expect chosen_rows(tab) == ["Maud"]
+    expect edges.map(edge => is_edged(tab, edge)) == [false, true, true, false, false]
+  }
+
+  expect tab.is_visible("Listen") and tab.bounding_box("Hold to pour") == button
+  tap_at(tab, 110.0)
+  expect chosen_rows(tab) == ["Agnes"]
+  expect edges.map(edge => is_edged(tab, edge)) == [false, false, false, true, true]
+  if each(true, false) { tap_at(tab, edges[3] - 6.0) } else { tab.tap("Hear everyone") }
+  wait(1s)
+  expect chosen_rows(tab).is_empty() and not edges.any(edge => is_edged(tab, edge))
+}
+
+test "after a click on a ring, Space still pours, and your own ring can't be chosen" {
+  set_time_limit(120s)
+  tab = sparingly(listening())
+  skip(tab, 15s)
+  tab.focus("Pause")
+  tap_at(tab, 150.0)
+  pour(tab, [200])
+  tap_at(tab, 390.0)
+  expect rows(tab)[0] == "You 200 · · · · · · 200" and chosen_rows(tab) == ["Agnes"]
 }
