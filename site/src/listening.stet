@@ -17,6 +17,8 @@ pub type Listening {
   since_choosing: Progress = change_time,
   earlier_share: Share = full_loudness,
   earlier_prominence: Map<Int, Share> = Map(),
+  pub readonly sings_original: Bool = false,
+  original_growth: Progress = 0,
 }
 
 pub fn Listening.new() -> Listening { Listening {} }
@@ -52,25 +54,41 @@ fn Listening.change_to(edit self, chosen: Int?, round: Round) {
   @earlier_prominence = prominence
 }
 
+pub fn Listening.switch_original(edit self) { @sings_original = not @sings_original }
+
+// All or nothing, except just after it's been switched.
+pub fn Listening.original_strength(self) -> Share { share_of(@original_growth) }
+
 pub fn Listening.pass(edit self, milliseconds: Int) {
   require milliseconds >= 0
 
-  @since_choosing = min(@since_choosing + min(milliseconds, change_time), change_time)
+  step = min(milliseconds, change_time)
+  @since_choosing = min(@since_choosing + step, change_time)
+  @original_growth =
+    (@original_growth + (if @sings_original { step } else { -step })).clamp(0, change_time)
 }
 
 // Finishes any change at once.
 pub fn Listening.settle(edit self) { @pass(change_time) }
 
-// The youngest comes first.
+// The youngest comes first, and the original last.
 pub fn Listening.parts(self, round: Round) -> List<Part> {
   share = @share_for_others(round)
-  round.voices().map(voice => {
+  var parts = round.voices().map(voice => {
     if voice.generation == round.turn?.generation {
       Part.usual(voice)
     } else {
       @cooks_part(voice, share)
     }
   })
+
+  if @sings_original or @original_growth > 0 { parts.push(@original_part(round)) }
+  parts
+}
+
+// It sings the recipe on the gold studs.
+pub fn Listening.original_part(self, round: Round) -> Part {
+  Part { voice: Voice.original(round.author.recipe, round.time), strength: @original_strength() }
 }
 
 fn Listening.cooks_part(self, voice: Voice, share: Share) -> Part {

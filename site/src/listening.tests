@@ -1,3 +1,4 @@
+import ./bowl
 import ./score
 
 const agnes = 1
@@ -125,13 +126,64 @@ test "a cook whose life ends in the middle of your turn is no longer singled out
   expect sitting.chosen_name() == "Ottilie"
 }
 
-type Step = choose(place: u8) | hear_everyone | press | release | wait(u8) | skip(u8)
+test "the original is a full voice on the studs' notes, whoever is singled out" {
+  gift = bowl.recipe_of([100, 200, 100, 200, 100, 260])
+  var sitting = Sitting { round: Round(1, gift: gift) }
+  sitting.wait(180_000)
+  sitting.listening.switch_original()
+  chosen: Text? = each(none, "Thea")
+  if chosen is not none { sitting.choose(8) }
+  sitting.wait(4500)
+  sitting.choose(sitting.parts()[10].voice.generation)
+  original = sitting.parts()[10]
+  expect original.voice.handfuls == gift.handfuls and original.voice.level == 100
+  expect original.strength == 1_000_000 and sitting.chosen_name() == chosen
+  sitting.wait(9000)
+  expect sitting.parts().map(part => part.voice.level) == List.filled(11, 1200)
+
+  sitting.listening.switch_original()
+  sitting.wait(250)
+  expect sitting.strengths()[10] == 500
+  sitting.wait(250)
+  expect sitting.parts().size == 10
+}
+
+test "the original sings Agnes's notes to the end of your bowl, and yours from the next" {
+  var sitting = sitting_at(0)
+  sitting.listening.switch_original()
+  for grams in [100, 200, 100, 200, 100, 260, 0] {
+    sitting.round.press()
+    sitting.wait(4 * grams)
+    sitting.round.release()
+  }
+
+  while sitting.round.bowls_finished == 0 {
+    [_, hers, original] = sitting.parts() else panic("there are three voices")
+    expect original.voice.handfuls == hers.voice.handfuls
+      and original.voice.level == hers.voice.level
+    sitting.wait(1)
+  }
+
+  expect sitting.parts()[3].voice.handfuls == [100, 200, 100, 200, 100, 260, 240]
+  sitting.wait(2500)
+  expect sitting.parts()[3].voice.level == 100
+}
+
+type Step =
+  | choose(place: u8)
+  | hear_everyone
+  | switch_original
+  | press
+  | release
+  | wait(u8)
+  | skip(u8)
 
 fn Sitting.take_step(edit self, step: Step) {
   parts = @parts()
   match step {
     :choose(place) => @choose(parts[Int(place) % parts.size].voice.generation)
     :hear_everyone => @listening.hear_everyone(@round)
+    :switch_original => @listening.switch_original()
     :press => @round.press()
     :release => @round.release()
     :wait(time) => @wait(Int(time))

@@ -1,9 +1,12 @@
 // What one cook is doing at one moment. The sound and the window are both made from this.
-import ./bowl
+import ./bowl { Recipe }
 import ./fading { Age }
 import ./family { Cook }
 import ./score { Time }
 import ./turn { Turn }
+
+// The cooks' generations start at 1.
+pub const original_generation = 0
 
 // `level` is the flour in her bowl in grams, and her pitch in cents above the low note.
 pub type Voice {
@@ -50,6 +53,13 @@ pub fn Voice.of(cook: Cook, place: Size, time: Time) -> Voice {
     is_pouring: 0 < fallen < grams,
   }
 }
+
+// The original sings on the beat, and never ages.
+pub fn Voice.original(recipe: Recipe, time: Time) -> Voice {
+  Voice.of(Cook { generation: original_generation, recipe }, 0, time)
+}
+
+pub fn Voice.is_original(self) -> Bool { @generation == original_generation }
 
 // The listener keeps her own time until the last handful, which she pours with everyone else.
 pub fn Voice.of_listener(turn: Turn, time: Time) -> Voice {

@@ -1,11 +1,13 @@
 // Turns a round into samples. It runs on the audio thread, and moves its own copy of the round on,
 // so a busy or hidden page can't make it stumble.
+import ../fading
 import ../listening { Listening }
 import ../part { Part }
 import ../round { Round }
 import ../score
+import ../voice { original_generation }
 import ./hiss { Hiss }
-import ./tone { Blend, Tone }
+import ./tone { Blend, Tone, mix }
 
 const voice_gain = 0.13
 
@@ -16,11 +18,16 @@ const largest_crowd = 5.0
 // A newcomer arrives all at once, but the others make room for her no faster than they fade.
 const softening_per_second = 0.015
 
+// A tone this faint can stop without a click.
+const faintest_gain = 1e-6
+
 pub type Choir {
   sample_rate: F64,
   round: Round,
   listening: Listening,
   crowd_gain: F64,
+  // This is kept ready too, since the original comes in much faster than the crowd can soften.
+  gain_with_original: F64,
   is_singing: Bool = true,
   spare_milliseconds: F64 = 0.0,
   tones: Map<Int, Tone> = Map(),
@@ -28,7 +35,14 @@ pub type Choir {
 }
 
 pub fn Choir.new(round: Round, sample_rate: F64, listening: Listening = Listening()) -> Choir {
-  Choir { sample_rate, round, listening, crowd_gain: gain_for_crowd(listening.parts(round)) }
+  crowd = crowd_in(listening.parts(round))
+  Choir {
+    sample_rate,
+    round,
+    listening,
+    crowd_gain: gain_for_crowd(crowd),
+    gain_with_original: gain_for_crowd(crowd + 1.0),
+  }
 }
 
 // It hasn't returned to a bowl that it had finished.
@@ -68,7 +82,7 @@ pub fn Choir.fill(edit self, edit block: [F32]) {
   seconds = F64(block.size / 2) / @sample_rate
   if @is_singing { @keep_time(seconds) }
 
-  parts = @listening.parts(@round)
+  parts = @parts()
   @make_room(parts, seconds)
   blend = @blend(seconds)
   block.fill(0.0)
@@ -86,18 +100,36 @@ fn Choir.keep_time(edit self, seconds: F64) {
   @spare_milliseconds = due - due.floor()
 }
 
-// This goes by their usual strengths, since those who are lowered may come back at any moment.
-fn gain_for_crowd(parts: [Part]) -> F64 {
-  largest_crowd / max(parts.sum(part => part.voice.loudness()), largest_crowd)
+// A tone trails its part, so the original's needs a moment more to die away.
+fn Choir.parts(self) -> List<Part> {
+  var parts = @listening.parts(@round)
+  is_ringing = (@tones.get(original_generation)?.gain else 0.0) > faintest_gain
+  if is_ringing and not parts.any(part => part.voice.is_original()) {
+    parts.push(@listening.original_part(@round))
+  }
+
+  parts
 }
+
+// The cooks count at their usual strengths, since those who are lowered may come back at any
+// moment.
+fn crowd_in(parts: [Part]) -> F64 {
+  parts.sum(part => if part.voice.is_original() { 0.0 } else { part.voice.loudness() })
+}
+
+fn gain_for_crowd(crowd: F64) -> F64 { largest_crowd / max(crowd, largest_crowd) }
 
 fn Choir.make_room(edit self, parts: [Part], seconds: F64) {
   step = softening_per_second * seconds
-  @crowd_gain = gain_for_crowd(parts).clamp(@crowd_gain - step, @crowd_gain + step)
+  crowd = crowd_in(parts)
+  @crowd_gain = gain_for_crowd(crowd).clamp(@crowd_gain - step, @crowd_gain + step)
+  @gain_with_original =
+    gain_for_crowd(crowd + 1.0).clamp(@gain_with_original - step, @gain_with_original + step)
 }
 
 fn Choir.blend(self, seconds: F64) -> Blend {
-  gain = voice_gain * @crowd_gain * score.breath(@round.time)
+  softening = mix(@crowd_gain, @gain_with_original, fading.fraction(@listening.original_strength()))
+  gain = voice_gain * softening * score.breath(@round.time)
   Blend { seconds, gain: if @is_singing { gain } else { 0.0 }, unison: score.unison(@round.time) }
 }
 

@@ -513,6 +513,7 @@ test "with a cook singled out, every voice fades gradually until after she has g
   set_time_limit(120s)
   var choir = Choir(crowded_round(each(0, 5)), rate)
   choir.choose(1)
+  if each(true, false) { choir.switch_original() }
   choir.sing_on(800)
   choir.expect_gradual(145_000 / 8)
   expect choir.listening.singled_out(choir.round) is none
@@ -526,4 +527,120 @@ test "a crowd that comes back all at once doesn't clip" {
   choir.sing_on(28_000 + each(0, 10_000))
   choir.listening.hear_everyone(choir.round)
   expect peak(choir.record(4000, channel)) < 1.0
+}
+
+fn Choir.switch_original(edit self) {
+  var page = copy @listening
+  page.switch_original()
+  @be_heard_as(page)
+}
+
+test "the original is heard in the middle as a full voice, and lands with ten cooks on one pure tone" {
+  channel = each(Channel.all)
+  var round = Round(1, gift: bowl.recipe_of([100, 200, 100, 200, 100, 260]))
+  round.advance(180_000)
+  var choir = Choir(round, rate)
+  choir.switch_original()
+  if each(true, false) { choir.choose(8) }
+  choir.sing_on(4200)
+
+  // Its first note is too near the cooks' to measure in the crowd.
+  var alone = copy choir
+  var block = List.filled(8000, F32(0.0))
+  alone.sing(alone.parts()[10..], alone.blend(0.25), edit block)
+  samples = List.filled_by(4000, i => heard(channel, F64(block[2 * i]), F64(block[2 * i + 1])))
+  expect strength(tapered(samples), 100).is_near(0.13, 0.0005)
+  expect pitch(samples).is_near(100.0, 0.05)
+
+  choir.sing_on(9200)
+  unison = choir.record(1000, channel)
+  octave = strength(unison, 1200)
+  expect choir.parts().size == 11 and octave * octave / 2.0 > 0.9999 * power(unison)
+  expect octave.is_near(0.13 * choir.parts().sum(part => part.loudness()), 0.005)
+}
+
+test "the original comes and goes without a click, and leaves the music as it was" {
+  channel = each(Channel.left, Channel.right)
+  var choir = humming_choir(), left_alone = humming_choir()
+  var samples = choir.record(8, channel)
+  for rest in [each(8, 104), 616] {
+    choir.switch_original()
+    samples.extend(choir.record(rest, channel))
+  }
+
+  usual = left_alone.record(8 * samples.size / 128, channel)
+  expect roughness(samples) <= 1.1 * roughness(usual)
+  choir.sing_on(400)
+  left_alone.sing_on(400)
+  expect choir.record(2000, channel) == left_alone.record(2000, channel)
+}
+
+test "the original isn't cut off if you pause just as it's going" {
+  var choir = choir_at(0)
+  choir.switch_original()
+  choir.sing_on(800)
+  var samples = choir.record(104, :mono)
+  usual = roughness(samples)
+  choir.switch_original()
+  choir.listening.settle()
+  choir.follow(none, false)
+  samples.extend(choir.record(400, :mono))
+  expect roughness(samples) < 10.0 * usual
+}
+
+test "the original doesn't make a growing crowd clip, whenever it comes in" {
+  set_time_limit(120s)
+  channel = each(Channel.left, Channel.right)
+  is_flickering = each(false, true)
+  var choir = choir_at(140_000)
+  choir.switch_original()
+  for _ in 0..14 {
+    for _ in 0..7 {
+      choir.round.press()
+      expect peak(choir.record(40, channel)) < 1.0
+      choir.round.release()
+    }
+
+    while choir.round.turn is not none {
+      // It's off for most of each bowl, and comes in with the last handful.
+      is_wanted = not is_flickering or choir.round.time >= 10_300
+      if choir.listening.sings_original != is_wanted { choir.switch_original() }
+      expect peak(choir.record(8, channel)) < 1.0
+    }
+  }
+}
+
+test "nothing clips, whatever you choose as you pour into any crowd" (
+  bowls: Bowls,
+  steps: [(u8, u8); 8],
+) {
+  set_time_limit(120s)
+  var choir = Choir(crowded_round(bowls), rate)
+  for (choice, rest) in steps {
+    cooks = choir.round.family.cooks.map(cook => cook.generation)
+    match choice % 4 {
+      0 => choir.switch_original()
+      1 => choir.round.press()
+      2 => choir.round.release()
+      else => choir.choose(cooks[Int(choice) / 4 % cooks.size])
+    }
+
+    expect peak(choir.record(8 * Int(rest), if rest % 2 == 0 { :left } else { :right })) < 1.0
+  }
+}
+
+test "how you listen never changes the choir's round" {
+  var plain = choir_at(0), fussy = choir_at(0)
+  for second in 0..60 {
+    fussy.choose(second % 4)
+    if second % 3 == 0 { fussy.switch_original() }
+    if second % 20 == 1 {
+      plain.pour(100)
+      fussy.pour(100)
+    }
+
+    plain.sing_on(1000)
+    fussy.sing_on(1000)
+    expect fussy.round.voices() == plain.round.voices()
+  }
 }
