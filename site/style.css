@@ -95,7 +95,7 @@ main .recipe-book { border: 0; background: none; box-shadow: none }
 }
 
 .recipe-book thead th { border-bottom: 1px solid var(--line); font-style: italic }
-.recipe-book tr > :first-child { width: 18% }
+.recipe-book tr > :first-child { width: 22% }
 .recipe-book tr > :last-child { width: 16% }
 .recipe-book tbody tr > :first-child { color: var(--flour) }
 .recipe-book tbody tr > :last-child { color: var(--gold) }
@@ -128,6 +128,7 @@ main .recipe-book { border: 0; background: none; box-shadow: none }
 /* A faded weight would lie over the row's button, and take its clicks. */
 .recipe-book span { pointer-events: none }
 
+.original-name { color: var(--gold); font-size: 0.9em; font-style: italic; white-space: normal }
 .you { color: var(--gold); font-style: italic; font-weight: 700 }
 .handful { color: hsl(var(--hue) 40% 70%); transition: color 0.4s, text-shadow 0.4s }
 .handful.sounding { color: white; text-shadow: 0 0 0.4em hsl(var(--hue) 100% 65%), 0 0 1em hsl(var(--hue) 100% 55%) }

@@ -1,4 +1,4 @@
-// Says who's singled out, and offers the way back to everyone.
+// The switch for the original, and the line that says who's singled out.
 import ./controls { Button }
 import ./performance
 import ./story
@@ -6,6 +6,15 @@ import ./story
 pub view ListeningControls() {
   // It takes the focus when "Hear everyone" goes, so that the keyboard keeps its place.
   <section aria-label="How you listen" tabindex="-1">
+    <Button
+      class="original"
+      role="switch"
+      aria-checked={performance.listening.sings_original}
+      on.press={performance.switch_original()}
+    >
+      <span class="track" aria-hidden="true"></span>
+      "Sing the original"
+    </Button>
     if performance.singled_out is not none {
       <Button class="everyone" aria-keyshortcuts="Escape" on.press={performance.hear_everyone()}>
         "Hear everyone"

@@ -1,4 +1,4 @@
-import test_tabs { BrowserTab, css, wait }
+import test_tabs { BrowserTab, css, role, wait }
 import ./helpers { bare_click, chosen_rows, listening, opened, pour, row_of, rows, skip, sparingly }
 
 with test_tabs
@@ -7,6 +7,10 @@ fn line(tab: BrowserTab) -> Text { tab.texts(css(".singled-out"))[0] }
 
 fn line_for(name: Str, cents: Str) -> Text {
   "{name}, singled out. Cents from the gold studs: {cents}"
+}
+
+fn is_original_on(tab: BrowserTab) -> Bool {
+  tab.attribute(role(:switch, "Sing the original"), "aria-checked") == "true"
 }
 
 fn expect_nobody(tab: BrowserTab) {
@@ -96,12 +100,15 @@ test "the keyboard chooses a cook without pouring, and its focus follows her dow
   expect tab.is_focused("Maud")
 }
 
-test "a bare click chooses a cook too, and a reload forgets her" {
+test "bare clicks work them too, without starting the music, and a reload forgets both" {
   tab = sparingly(opened())
   bare_click(tab, "Agnes")
-  expect chosen_rows(tab) == ["Agnes"] and tab.address() == "/"
+  bare_click(tab, "Sing the original")
+  expect chosen_rows(tab) == ["Agnes"] and is_original_on(tab) and rows(tab).size == 2
+  expect tab.is_visible("Listen") and tab.address() == "/" and tab.stored_keys(:local).is_empty()
   tab.reload()
   expect_nobody(tab)
+  expect not is_original_on(tab) and rows(tab).size == 1
 }
 
 test "choosing moves neither the pour button nor the rows, even far down a phone's page" {
@@ -111,9 +118,48 @@ test "choosing moves neither the pour button nor the rows, even far down a phone
   tab.click("Pause")
   (width, height) = each((320, 480), (390, 664), (820, 390), (1280, 800))
   tab.resize(width, height)
+  tab.hover("Sing the original")
+  button = tab.bounding_box("Hold to pour")
+  tab.click("Sing the original")
+  expect rows(tab).size == 11 and tab.bounding_box("Hold to pour") == button
+
   tab.hover(row_of("Agnes"))
   before = (tab.bounding_box("Hold to pour"), tab.bounding_box(row_of("Agnes")))
   tab.click(row_of("Agnes"))
   expect chosen_rows(tab) == ["Agnes"] and not tab.overflows_horizontally(css("html"))
   expect (tab.bounding_box("Hold to pour"), tab.bounding_box(row_of("Agnes"))) == before
+}
+
+test "the original has the last row and counts in the unison, but is no cook" {
+  set_time_limit(120s)
+  tab = sparingly(opened("/?recipe=100-200-100-200-100-260-240"))
+  tab.click("Listen")
+  skip(tab, 180s)
+  tab.click("Sing the original")
+  skip(tab, 4.5s)
+  expect tab.name_of(css("#glass")) == "A stained-glass window of 11 rings"
+  expect rows(tab)[10] == "The original 100 200 100 200 100 260 240 1200"
+  tab.click(row_of("The original"))
+  expect_nobody(tab)
+
+  skip(tab, 9s)
+  expect tab.has_text(css(".caption"), "and 11 voices land on one pure note")
+  expect not tab.is_visible("Your recipes") and tab.stored_keys(:local).is_empty()
+  tab.press_in("Sing the original", "space")
+  wait(2s)
+  expect not is_original_on(tab) and not rows(tab).any(row => row.starts_with("The original"))
+}
+
+test "the original takes up your bowl in the next, and the bowl in the middle stays yours" {
+  set_time_limit(120s)
+  tab = sparingly(opened())
+  tab.click("Sing the original")
+  pour(tab, [100, 200, 100, 200, 100, 260])
+  expect tab.texts(css(".weight")) == ["960 g"]
+  pour(tab, [10])
+  expect rows(tab)[2] == "The original 204 112 182 204 182 134 182 1200"
+  wait(4s)
+  expect rows(tab)[3] == "The original 100 200 100 200 100 260 240 1200"
+  expect tab.is_visible("Your recipes")
+    and tab.texts(css("ol li")) == ["100 200 100 200 100 260 240"]
 }

@@ -79,6 +79,14 @@ pub fn hear_everyone() {
   settle_unless_playing()
 }
 
+pub fn switch_original() {
+  claim @cue != old @cue and @stage == old @stage
+
+  catch_up_and_cue()
+  @listening.switch_original()
+  settle_unless_playing()
+}
+
 // No time passes while the music is stopped, so a change would be left half made.
 fn settle_unless_playing() {
   if @stage != :playing { @listening.settle() }

@@ -20,6 +20,7 @@ data Entry {
   opacity: F64,
   can_be_chosen: Bool,
   is_chosen: Bool,
+  is_original: Bool,
 }
 
 Entry is fields.Fields
@@ -31,7 +32,7 @@ fn entry_for(part: Part, round: Round, chosen: Int?) -> Entry {
   cook: read Cook? = round.family.cooks.first_where(cook => cook.generation == voice.generation)
   Entry {
     generation: voice.generation,
-    name: cook?.name() else "You",
+    name: cook?.name() else if voice.is_original() { "The original" } else { "You" },
     handfuls: voice.handfuls,
     begun: voice.begun,
     total: voice.handfuls.sum(),
@@ -40,6 +41,7 @@ fn entry_for(part: Part, round: Round, chosen: Int?) -> Entry {
       .round_to(2),
     can_be_chosen: cook.map(listening.can_be_chosen) else false,
     is_chosen: voice.generation == chosen,
+    is_original: voice.is_original(),
   }
 }
 
@@ -82,7 +84,13 @@ view NameButton(entry: Entry) {
 }
 
 view Cell(entry: Entry, field: Text) {
-  if field == "name" { <NameButton entry={entry}/> } else { <Weight entry={entry} field={field}/> }
+  if field != "name" {
+    <Weight entry={entry} field={field}/>
+  } else if entry.is_original {
+    <span class="original-name">{entry.name}</span>
+  } else {
+    <NameButton entry={entry}/>
+  }
 }
 
 view Weight(entry: Entry, field: Text) {

@@ -7,7 +7,7 @@ import ./turn { Turn }
 
 pub data Caption { title: Text, text: Text }
 
-pub fn caption(round: Round) -> Caption {
+pub fn caption(round: Round, sings_original: Bool = false) -> Caption {
   if round.is_listener_next {
     return Caption {
       title: "You’re next",
@@ -15,7 +15,7 @@ pub fn caption(round: Round) -> Caption {
     }
   }
 
-  if round.time >= score.last_start { return closing(round) }
+  if round.time >= score.last_start { return closing(round, sings_original) }
   if round.turn is some(turn) { return instructions(turn) }
 
   cook = round.family.youngest()
@@ -77,9 +77,9 @@ fn signed(cents: Int) -> Text {
   if cents > 0 { "+{cents}" } else if cents < 0 { "−{-cents}" } else { "0" }
 }
 
-fn closing(round: Round) -> Caption {
+fn closing(round: Round, sings_original: Bool) -> Caption {
   voices = round.voices()
-  heard = voices.count(voice => voice.loudness() > 0.0)
+  heard = voices.count(voice => voice.loudness() > 0.0) + (if sings_original { 1 } else { 0 })
   missing = voices[0].handfuls[handful_count - 1]
   cook = round.turn?.cook() else round.family.youngest()
   who = if cook.who == :you { "You make" } else { "{cook.name()} makes" }

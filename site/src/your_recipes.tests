@@ -154,9 +154,9 @@ test "choosing a recipe starts afresh with it, by mouse or keyboard, and leaves 
   if way == "mouse" {
     tab.click(careful)
   } else {
-    // Tab stops at the table, at each of its two cooks, and then at each recipe.
+    // Tab stops at the switch, at the table, at each of its two cooks, and then at each recipe.
     tab.focus("Volume")
-    for _ in 0..5 { tab.press("tab") }
+    for _ in 0..6 { tab.press("tab") }
     tab.press(way)
   }
 

@@ -22,7 +22,7 @@ pub fn paint_ring(pen: Pen, ring: Ring) {
 
   width = ring.outer - ring.inner
   shapes.circle(pen, shapes.center, ring.outer)
-  stroke(pen, lead, min(width * 0.25, 5.0))
+  stroke(pen, lead, ring.leading())
   for pane in panes {
     shapes.spoke(pen, ring.inner, ring.outer, angle_of(pane.to))
     stroke(pen, lead, min(3.0 + width * 0.07, 9.0))

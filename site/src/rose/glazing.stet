@@ -36,6 +36,7 @@ fn look_alike(now: [Ring], before: [Ring]) -> Bool {
   if now.size != before.size { return false }
   for i, ring in now {
     if ring.voice.generation != before[i].voice.generation { return false }
+    if ring.voice.handfuls != before[i].voice.handfuls { return false }
     if not ring.outer.is_near(before[i].outer, unseen_movement) { return false }
   }
 

@@ -4,14 +4,12 @@ import ../score { Time }
 import ./rings { Ring, angle_of }
 import ./shapes { Pen, fill, stroke }
 
-const edging = 5.0
-
-// The light reaches exactly as far round as the voice has climbed.
-pub fn light_ring(pen: Pen, ring: Ring, time: Time) {
+// The light reaches exactly as far round as the voice has climbed. The rest is as bright as `ahead`.
+pub fn light_ring(pen: Pen, ring: Ring, time: Time, ahead: F64) {
   for pane in ring.voice.panes() {
     reached = ring.voice.level.clamp(pane.from, pane.to)
     dim(pen, ring, pane.from, reached, rings.light(pane, ring.voice, time))
-    dim(pen, ring, reached, pane.to, rings.light_ahead(ring.voice))
+    dim(pen, ring, reached, pane.to, ahead)
   }
 
   paint_note(pen, ring, time)
@@ -35,10 +33,10 @@ fn paint_note(pen: Pen, ring: Ring, time: Time) {
   pen.global_alpha = 1
 }
 
-// The lines lie just outside the ring, so that they hide none of its panes.
+// The lines lie over the ring's leading, so that they hide no more of any pane than it does.
 pub fn edge_ring(pen: Pen, ring: Ring, color: Str) {
-  for radius in [ring.inner - edging / 2.0, ring.outer + edging / 2.0] {
+  for radius in [ring.inner, ring.outer] {
     shapes.circle(pen, shapes.center, radius)
-    stroke(pen, color, edging)
+    stroke(pen, color, ring.leading())
   }
 }

@@ -25,6 +25,9 @@ pub data Ring { voice: Voice, inner: F64, outer: F64, prominence: F64 }
 
 pub fn Ring.radius_at(self, fraction: F64) -> F64 { @inner + (@outer - @inner) * fraction }
 
+// The width of the lead round its edge.
+pub fn Ring.leading(self) -> F64 { min((@outer - @inner) * 0.25, 5.0) }
+
 // The youngest is outermost. The window swells with its first few rings, and after that each new
 // one presses the others toward the middle.
 pub fn rings_of(parts: [Part]) -> List<Ring> {
@@ -56,6 +59,7 @@ pub fn ring_at(all_rings: [Ring], radius: F64) -> Ring? {
 // the start.
 fn thickness(part: Part) -> F64 {
   voice = part.voice
+  if voice.is_original() { return part.loudness() }
   grown = if voice.generation == 1 { 1.0 } else { score.ease(voice.age, growing_time) }
 
   // A chosen cook is heard long after her ring would have been too thin to read.

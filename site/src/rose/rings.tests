@@ -46,3 +46,20 @@ test "a chosen cook's ring can be read while she's heard, and no ring jumps as i
     if parts[parts.size - 1].loudness() > 0.05 { expect ring.outer - ring.inner > 18.0 }
   }
 }
+
+test "no ring jumps as the original's grows in and out, even if you change your mind" {
+  var round = Round(1), listening = Listening()
+  round.advance(each(0, 60_000, 200_000))
+  for milliseconds in [600, 200, 100, 600] {
+    var before = rings_of(listening.parts(round))
+    listening.switch_original()
+    for _ in 0..milliseconds {
+      listening.pass(1)
+      after = rings_of(listening.parts(round))
+      for i in 0..round.voices().size { expect after[i].inner.is_near(before[i].inner, 0.5) }
+      before = after
+    }
+  }
+
+  expect listening.parts(round).size == round.voices().size
+}

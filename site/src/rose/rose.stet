@@ -63,11 +63,17 @@ fn paint(pen: Pen, wall: Pen, edit glazing: Glazing, round: Round, listening: Li
   shapes.clear(pen)
   frame.paint_frame(pen, outermost, round.author.recipe)
   glazing.paint(pen, all_rings)
-  for ring in all_rings { lighting.light_ring(pen, ring, round.time) }
+  for place, ring in all_rings {
+    // The original has no age, so it shares the daylight of the cook beside it.
+    cook = all_rings[if ring.voice.is_original() { place - 1 } else { place }].voice
+    lighting.light_ring(pen, ring, round.time, rings.light_ahead(cook))
+  }
+
   sunlight.paint_sunburst(pen, outermost, round.time)
   hub.paint_hub(pen, outermost.voice, round.time)
   chosen = listening.singled_out(round)?.generation
-  for ring in all_rings {
+  for ring in all_rings.reversed() {
+    if ring.voice.is_original() { lighting.edge_ring(pen, ring, shapes.gold) }
     if ring.voice.generation == chosen { lighting.edge_ring(pen, ring, "white") }
   }
 

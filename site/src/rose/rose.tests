@@ -241,9 +241,9 @@ fn tap_at(tab: BrowserTab, radius: F64) {
 
 fn is_white(color: TestColor) -> Bool { min(color.r, min(color.g, color.b)) > 230 }
 
-// Whether a white line runs round the window, just outside or inside this radius.
+// Whether a white line runs round the window at this radius.
 fn is_edged(tab: BrowserTab, radius: F64) -> Bool {
-  [-2.5, 2.5].any(offset => colors(tab, radius + offset, [50, 450, 850]).all(is_white))
+  colors(tab, radius, [50, 450, 850]).all(is_white)
 }
 
 test "a tap on a ring singles out its cook and marks it, and one on the bowl or the rim doesn't" {
@@ -281,4 +281,32 @@ test "after a click on a ring, Space still pours, and your own ring can't be cho
   pour(tab, [200])
   tap_at(tab, 390.0)
   expect rows(tab)[0] == "You 200 · · · · · · 200" and chosen_rows(tab) == ["Agnes"]
+}
+
+fn is_gold(color: TestColor) -> Bool { (color.r, color.g, color.b) == (0xec, 0xc8, 0x73) }
+
+test "the original has the innermost ring, edged in gold, whose panes move with the studs" {
+  set_time_limit(240s)
+  tab = opened()
+  tab.resize(1280, 800, pixel_ratio: 2.0)
+  tab.click("Sing the original")
+  wait(1s)
+
+  // It shares the first screen's window with Agnes, and can't be chosen.
+  edge = 104.0 + 332.0 / 2.3
+  expect colors(tab, edge, [50, 450, 850]).all(is_gold)
+  tap_at(tab, 170.0)
+  expect chosen_rows(tab).is_empty() and tab.is_visible("Listen")
+
+  pour(tab, [100, 200, 100, 200, 100, 260])
+  expect_ring(tab, 160.0, [204, 112, 182, 204, 182, 134, 182], 6)
+  pour(tab, [10])
+  look_after(tab, 4700ms)
+  expect_ring(tab, 150.0, [100, 200, 100, 200, 100, 260, 240], 1)
+  expect is_lit_between(tab, 150.0, 0, 100)
+
+  // The cooks have the whole window again.
+  tab.click("Sing the original")
+  wait(1s)
+  expect_ring(tab, 150.0, [204, 112, 182, 204, 182, 134, 182], 1)
 }
