@@ -39,7 +39,8 @@ view Page() {
 }
 
 view Caption() {
-  live caption = story.caption(performance.round, sings_original: performance.listening.sings_original)
+  live caption =
+    story.caption(performance.round, sings_original: performance.listening.sings_original)
 
   // A screen reader gives the instructions, but doesn't talk over the rest of the music.
   <div class="caption" aria-live={if performance.round.turn is none { "off" } else { "polite" }}>

@@ -162,7 +162,8 @@ view PourButton(is_inviting: Bool) {
   </button>
 }
 
-// After a click on anything else, Space goes back to pouring. The page stays where it's scrolled to.
+// After a click on anything else, Space goes back to pouring. The page stays where it's scrolled
+// to.
 pub fn return_to_pouring(event: PointerEvent) {
   @pointer_left_at = none
   if event.click_count > 0 { document.element("button#pour").focus(prevent_scroll: true) }

@@ -45,12 +45,19 @@ const silent_age = 139_861
 // A cook who's singled out is a full voice for half of her life, and then falls evenly. Her last
 // three seconds are a shade steeper, so that she's silent as soon as she would have been.
 pub fn chosen_loudness(age: Age) -> Share {
+  claim if age <= 70_000 { result == 1_000_000 }
+  claim if 70_000 <= age <= 137_000 { result == 1_000_000 * (140_000 - age) / 70_000 }
+  claim (result == 0) == (loudness(age) == 0)
+
   even = min((lifetime - age) * full_loudness / (lifetime / 2), full_loudness)
   min(even, 15 * max(silent_age - age, 0))
 }
 
 // How much of their usual strength the others have, beside a chosen cook of this age.
 pub fn share_beside(age: Age) -> Share {
+  claim if age <= 126_000 { result == 100_000 }
+  claim if age >= 126_000 { (14 * result - 1_400_000 - 900 * (age - 126_000)).abs() < 14 }
+
   tenth = full_loudness / 10
   full_loudness - (full_loudness - tenth) * min(lifetime - age, 14_000) / 14_000
 }

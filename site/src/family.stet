@@ -25,6 +25,7 @@ pub fn Cook.is_heard(self) -> Bool { fading.loudness(@age) > 0 }
 // The youngest cook comes first.
 pub type Family { pub readonly cooks: List<Cook> }
   claim not @cooks.is_empty()
+  claim every cook in @cooks { cook.generation >= 1 }
   claim every elder in 0..@cooks.size {
     every younger in 0..elder { @cooks[younger].generation > @cooks[elder].generation }
   }
@@ -35,7 +36,11 @@ pub type Family { pub readonly cooks: List<Cook> }
     }
   }
 
-pub fn Family.new(founder: Cook) -> Family { Family { cooks: [founder] } }
+pub fn Family.new(founder: Cook) -> Family {
+  proved require founder.generation >= 1
+
+  Family { cooks: [founder] }
+}
 
 pub fn Family.youngest(self) -> Cook { @cooks[0] }
 
@@ -45,6 +50,14 @@ pub spec fn Family.keeps(self, cook: Cook, elapsed: Int) -> Bool {
 
   age = min(cook.age + elapsed, fading.lifetime)
   fading.loudness(age) == 0 or @cooks.has(Cook { ..cook, age })
+}
+
+// Everyone is a millisecond older, only the silent have gone, and anyone else is a newcomer.
+pub spec fn Family.is_a_moment_after(self, earlier: Family) -> Bool {
+  (every cook in earlier.cooks { @keeps(cook, 1) }) and every cook in @cooks {
+    cook.generation > earlier.cooks[0].generation
+      or any was in earlier.cooks { cook == Cook { ..was, age: fading.older(was.age) } }
+  }
 }
 
 pub fn Family.grow_older(edit self) {

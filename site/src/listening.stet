@@ -4,6 +4,7 @@ import ./fading { Share, full_loudness }
 import ./family { Cook }
 import ./part { Part }
 import ./round { Round }
+import ./score
 import ./voice { Voice }
 
 const change_time = 500
@@ -21,19 +22,45 @@ pub type Listening {
   original_growth: Progress = 0,
 }
 
-pub fn Listening.new() -> Listening { Listening {} }
+pub fn Listening.new() -> Listening {
+  claim result.is_settled() and result.chosen is none and not result.sings_original
+
+  Listening {}
+}
+
+// No change is still under way.
+spec fn Listening.is_settled(self) -> Bool {
+  @since_choosing == change_time
+    and @original_growth == if @sings_original { change_time } else { 0 }
+}
 
 // Her row stays until the bowl ends, even if her life ends sooner.
 pub fn can_be_chosen(cook: Cook) -> Bool { cook.age < fading.lifetime }
 
 // Nobody is, once her life is over.
 pub fn Listening.singled_out(self, round: Round) -> Cook? {
+  claim if result is some(cook) { round.family.cooks.has(cook) and cook.generation == @chosen }
+  claim every cook in round.family.cooks {
+    if cook.generation == @chosen {
+      result == if cook.age < 140_000 { some(cook) } else { none }
+    }
+  }
+
   round.family.cooks.first_where(cook => cook.generation == @chosen and can_be_chosen(cook))
 }
 
 // Singles out the cook of that generation, or ends that if she already is. The listener isn't one
 // of the family until her turn is over.
 pub fn Listening.choose(edit self, generation: Int, round: Round) {
+  spec is_singing = any cook in round.family.cooks {
+    cook.generation == generation and cook.age < 140_000
+  }
+
+  claim if not is_singing { identical(self, old self) }
+  claim if is_singing {
+    @chosen == if old @chosen == generation { none } else { some(generation) }
+  }
+
   if not round.family.cooks.any(cook => cook.generation == generation and can_be_chosen(cook)) {
     return
   }
@@ -42,6 +69,8 @@ pub fn Listening.choose(edit self, generation: Int, round: Round) {
 }
 
 pub fn Listening.hear_everyone(edit self, round: Round) {
+  claim @singled_out(round) is none
+
   if @singled_out(round) is not none { @change_to(none, round) }
 }
 
@@ -62,6 +91,10 @@ pub fn Listening.original_strength(self) -> Share { share_of(@original_growth) }
 pub fn Listening.pass(edit self, milliseconds: Int) {
   require milliseconds >= 0
 
+  // A change is over in half a second, and time alone undoes none.
+  claim if milliseconds >= 500 or (old self).is_settled() { @is_settled() }
+  claim @chosen == old @chosen and @sings_original == old @sings_original
+
   step = min(milliseconds, change_time)
   @since_choosing = min(@since_choosing + step, change_time)
   @original_growth =
@@ -73,6 +106,33 @@ pub fn Listening.settle(edit self) { @pass(change_time) }
 
 // The youngest comes first, and the original last.
 pub fn Listening.parts(self, round: Round) -> List<Part> {
+  // Whatever is chosen, the round's voices sing just what they would have.
+  spec voices = round.voices()
+  claim result.size == voices.size + (if @sings_original or @original_growth > 0 { 1 } else { 0 })
+  claim every i, voice in voices { result[i].voice == voice }
+
+  // The sound and the window can still tell them apart, and they all land on one note.
+  claim every elder in 0..result.size {
+    every younger in 0..elder {
+      result[younger].voice.generation > result[elder].voice.generation
+    }
+  }
+
+  claim if round.time >= score.landing {
+    every part in result { part.voice.level == 1200 }
+  }
+
+  // The listener is never lowered in her turn, and nor is the original.
+  claim if round.turn is some(turn) { result[0].strength == fading.loudness(turn.age) }
+  claim if result.size > voices.size { result[voices.size] == @original_part(round) }
+
+  claim if @is_settled() {
+    every place, cook in round.family.cooks {
+      result[voices.size - round.family.cooks.size + place].strength
+        == @settled_strength(cook, round)
+    }
+  }
+
   share = @share_for_others(round)
   var parts = round.voices().map(voice => {
     if voice.generation == round.turn?.generation {
@@ -86,8 +146,14 @@ pub fn Listening.parts(self, round: Round) -> List<Part> {
   parts
 }
 
-// It sings the recipe on the gold studs.
 pub fn Listening.original_part(self, round: Round) -> Part {
+  // It sings the recipe on the gold studs, in time with the choir, as a full voice that never ages.
+  claim result.voice.handfuls == round.author.recipe.handfuls
+  claim result.voice.begun == score.begun(round.time) and result.voice.age == 0
+  claim if @is_settled() {
+    result.strength == if @sings_original { 1_000_000 } else { 0 }
+  }
+
   Part { voice: Voice.original(round.author.recipe, round.time), strength: @original_strength() }
 }
 
@@ -111,3 +177,49 @@ fn Listening.prominence(self, generation: Int) -> Share {
 fn share_of(progress: Progress) -> Share { progress * (full_loudness / change_time) }
 
 fn mix(from: Share, to: Share, part: Share) -> Share { from + (to - from) * part / full_loudness }
+
+// How strongly a member of the family sings, except during a change.
+spec fn Listening.settled_strength(self, cook: Cook, round: Round) -> Int {
+  if cook.generation == @chosen { return fading.chosen_loudness(cook.age) }
+  fading.loudness(cook.age) * @settled_share(round) / 1_000_000
+}
+
+spec fn Listening.settled_share(self, round: Round) -> Int {
+  if @singled_out(round) is some(chosen) { fading.share_beside(chosen.age) } else { 1_000_000 }
+}
+
+// Left alone for a millisecond, no member of the family loses more than 1.5% of a full voice a
+// second, and she only goes once she's silent. That holds as the chosen cook goes, too.
+pub proof fn never_caught_leaving(listening: Listening, before: Round, after: Round, cook: Cook) {
+  require after.family.is_a_moment_after(before.family) and before.family.cooks.has(cook)
+
+  // Only a cook who has been born can be chosen.
+  require if listening.chosen is some(generation) {
+    generation <= before.family.cooks[0].generation
+  }
+
+  older = Cook { ..cook, age: fading.older(cook.age) }
+  claim listening.settled_strength(cook, before) - listening.settled_strength(older, after) <= 15
+  claim after.family.cooks.has(older) or listening.settled_strength(older, after) == 0
+
+  prove if listening.singled_out(after) is some(later) {
+    listening.singled_out(before) is some(earlier) and later.age == fading.older(earlier.age)
+  }
+
+  (share, next_share) = (listening.settled_share(before), listening.settled_share(after))
+  prove share <= next_share
+  lowering_is_gradual(fading.loudness(cook.age), fading.loudness(older.age), share, next_share)
+}
+
+proof fn lowering_is_gradual(usual: Int, next_usual: Int, share: Int, next_share: Int) {
+  require 0 <= next_usual <= usual <= next_usual + 15 and 0 <= share <= next_share <= 1_000_000
+
+  claim usual * share / 1_000_000 - next_usual * next_share / 1_000_000 <= 15
+}
+
+// Only a chosen cook is above 1% in her last fourteen seconds.
+pub proof fn leaves_softly(listening: Listening, round: Round, cook: Cook) {
+  require cook.age >= 126_000 and cook.generation != listening.chosen
+
+  claim listening.settled_strength(cook, round) <= 10_000
+}

@@ -64,7 +64,8 @@ pub fn release() {
 }
 
 pub fn choose_cook(generation: Int) {
-  claim @cue != old @cue and @stage == old @stage
+  claim @cue != old @cue
+  claim Backlog.perform never called
 
   catch_up_and_cue()
   @listening.choose(generation, @round)
@@ -72,7 +73,8 @@ pub fn choose_cook(generation: Int) {
 }
 
 pub fn hear_everyone() {
-  claim @cue != old @cue and @stage == old @stage
+  claim @cue != old @cue
+  claim Backlog.perform never called
 
   catch_up_and_cue()
   @listening.hear_everyone(@round)
@@ -80,7 +82,8 @@ pub fn hear_everyone() {
 }
 
 pub fn switch_original() {
-  claim @cue != old @cue and @stage == old @stage
+  claim @cue != old @cue
+  claim Backlog.perform never called
 
   catch_up_and_cue()
   @listening.switch_original()

@@ -151,6 +151,8 @@ pub fn Round.tick(edit self) {
       and (fading.loudness(age) == 0 or @family.cooks.has(Cook { ..cook, age }))
   }
 
+  claim @family.is_a_moment_after(old @family)
+
   // No bowl is cut short. The music only moves forward, until its unison has rung out in full.
   claim @time >= old @time or old @time == score.length - 1
   claim if @time > score.last_start { @time == old @time + 1 }
@@ -179,6 +181,13 @@ pub fn Round.tick(edit self) {
   claim if is_new_bowl { @time == 0 } else { @continues_turn_of(old self) }
   claim @bowls_finished == old @bowls_finished + (if is_new_bowl { 1 } else { 0 })
   claim @offers_latest_bowl(old self)
+
+  // The gold studs only move between bowls, and then to the one that she has just filled.
+  claim if is_new_bowl and old @turn is some(turn) {
+    @author.recipe.handfuls == turn.bowl.handfuls
+  } else {
+    @author == old @author
+  }
 
   // She fades no faster than the others.
   claim if old @turn is some(before) and @turn is some(turn) and not is_new_bowl {

@@ -4,7 +4,8 @@ import ../score { Time }
 import ./rings { Ring, angle_of }
 import ./shapes { Pen, fill, stroke }
 
-// The light reaches exactly as far round as the voice has climbed. The rest is as bright as `ahead`.
+// The light reaches exactly as far round as the voice has climbed. The rest is as bright as
+// `ahead`.
 pub fn light_ring(pen: Pen, ring: Ring, time: Time, ahead: F64) {
   for pane in ring.voice.panes() {
     reached = ring.voice.level.clamp(pane.from, pane.to)
