@@ -202,12 +202,7 @@ pub proof fn never_caught_leaving(listening: Listening, before: Round, after: Ro
   claim listening.settled_strength(cook, before) - listening.settled_strength(older, after) <= 15
   claim after.family.cooks.has(older) or listening.settled_strength(older, after) == 0
 
-  prove if listening.singled_out(after) is some(later) {
-    listening.singled_out(before) is some(earlier) and later.age == fading.older(earlier.age)
-  }
-
   (share, next_share) = (listening.settled_share(before), listening.settled_share(after))
-  prove share <= next_share
   lowering_is_gradual(fading.loudness(cook.age), fading.loudness(older.age), share, next_share)
 }
 
