@@ -80,7 +80,7 @@ main > * { z-index: 1 }
 
 .books { display: flex; flex-direction: column; gap: 1.1rem; min-width: 0 }
 
-main .recipe-book { border: 0; background: none; box-shadow: none }
+main .recipe-book { margin-inline: -0.4rem; padding-inline: 0; border: 0; background: none; box-shadow: none }
 .recipe-book table { width: 100%; min-width: 0; table-layout: fixed; background: none }
 .recipe-book :is(thead, tr, th, td) { border: 0; background: none; box-shadow: none }
 
@@ -95,8 +95,8 @@ main .recipe-book { border: 0; background: none; box-shadow: none }
 }
 
 .recipe-book thead th { border-bottom: 1px solid var(--line); font-style: italic }
-.recipe-book tr > :first-child { width: 22% }
-.recipe-book tr > :last-child { width: 16% }
+.recipe-book tr > :first-child { width: 21% }
+.recipe-book tr > :last-child { width: 15% }
 .recipe-book tbody tr > :first-child { color: var(--flour) }
 .recipe-book tbody tr > :last-child { color: var(--gold) }
 
@@ -123,6 +123,7 @@ main .recipe-book { border: 0; background: none; box-shadow: none }
   opacity: 1;
 }
 
+.recipe-book button.cook[aria-pressed=true] { font-weight: 700 }
 .recipe-book button.cook[aria-disabled=true] { cursor: default }
 
 /* A faded weight would lie over the row's button, and take its clicks. */

@@ -163,3 +163,20 @@ test "the original takes up your bowl in the next, and the bowl in the middle st
   expect tab.is_visible("Your recipes")
     and tab.texts(css("ol li")) == ["100 200 100 200 100 260 240"]
 }
+
+test "in a large crowd, the focus stays with a cook who's scrolled out of sight, and the original's row is last" {
+  set_time_limit(240s)
+  tab = sparingly(opened())
+  tab.click("Sing the original")
+  for _ in 0..14 {
+    tab.focus("Hold to pour")
+    for _ in 0..7 { tab.press("space") }
+    skip(tab, 10s)
+  }
+
+  tab.press_in("Rosa", "enter")
+  tab.scroll_by(css("main"), 0, -2000)
+  skip(tab, 14s)
+  expect tab.is_focused("Rosa") and chosen_rows(tab) == ["Rosa"]
+  expect rows(tab).last()?.starts_with("The original") == true
+}

@@ -10,8 +10,8 @@ pub const hub_radius = 104.0
 const widest_radius = 436.0
 const growing_time = 1200
 
-// As a share of a young ring's thickness.
-const thinnest_chosen = 0.35
+// As a share of all the rings together.
+const thinnest_chosen = 0.07
 
 // Each handful has its own glass, in every ring.
 pub const hues: List<Int> = [222, 350, 158, 22, 275, 192, 45]
@@ -31,12 +31,13 @@ pub fn Ring.leading(self) -> F64 { min((@outer - @inner) * 0.25, 5.0) }
 // The youngest is outermost. The window swells with its first few rings, and after that each new
 // one presses the others toward the middle.
 pub fn rings_of(parts: [Part]) -> List<Ring> {
-  total = parts.sum(thickness)
+  usual_total = parts.sum(usual_thickness)
+  total = parts.sum(part => thickness(part, usual_total))
   scale = (widest_radius - hub_radius) / max(total, 0.9 * total + 0.5)
   var rings = List<Ring>()
   var outer = hub_radius + total * scale
   for part in parts {
-    inner = outer - thickness(part) * scale
+    inner = outer - thickness(part, usual_total) * scale
     rings.push(Ring {
       voice: part.voice,
       inner,
@@ -57,14 +58,17 @@ pub fn ring_at(all_rings: [Ring], radius: F64) -> Ring? {
 
 // A ring grows from nothing and thins to nothing, so the others never jump. The first is there from
 // the start.
-fn thickness(part: Part) -> F64 {
+fn usual_thickness(part: Part) -> F64 {
   voice = part.voice
   if voice.is_original() { return part.loudness() }
   grown = if voice.generation == 1 { 1.0 } else { score.ease(voice.age, growing_time) }
+  grown * youth(voice).pow(0.8)
+}
 
-  // A chosen cook is heard long after her ring would have been too thin to read.
-  held = fading.fraction(part.prominence) * min(8.0 * part.loudness(), thinnest_chosen)
-  grown * max(youth(voice).pow(0.8), held)
+// A chosen cook is heard when age or a crowd would have left her ring too thin to read.
+fn thickness(part: Part, usual_total: F64) -> F64 {
+  share = fading.fraction(part.prominence) * min(1.5 * part.loudness(), thinnest_chosen)
+  max(usual_thickness(part), share * usual_total)
 }
 
 // Falls from 1 to 0 over a voice's life.

@@ -47,6 +47,24 @@ test "a chosen cook's ring can be read while she's heard, and no ring jumps as i
   }
 }
 
+test "a chosen cook's ring can be read in the largest crowd" {
+  var round = Round(1), listening = Listening()
+  for _ in 0..14 {
+    for _ in 0..7 {
+      round.press()
+      round.release()
+    }
+
+    while round.turn is not none { round.tick() }
+  }
+
+  place = each(1, 12, 24)
+  listening.choose(round.family.cooks[place].generation, round)
+  listening.settle()
+  rings = rings_of(listening.parts(round))
+  expect rings.size > 25 and rings[place].outer - rings[place].inner > 20.0
+}
+
 test "no ring jumps as the original's grows in and out, even if you change your mind" {
   var round = Round(1), listening = Listening()
   round.advance(each(0, 60_000, 200_000))
