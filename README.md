@@ -34,7 +34,7 @@ Sound needs https or localhost. Anywhere else, the page says so and plays in sil
 ### Hearing one cook, and the original
 
 - **Single out a cook** by clicking or tapping her ring or her row, or by tabbing to her name and pressing Enter or Space. Choosing her again, Escape or **Hear everyone** ends it. Her ring is edged in white, and stays wide enough to read until her last three seconds.
-- She sings in the middle, as a full voice until she's 70 seconds old, and then falls evenly to silence at 140. Every other cook sings at a tenth of her usual strength, and comes evenly back to all of it over the chosen one's last 14 seconds. Then nobody is singled out.
+- She sings in the middle, as a full voice until she's 70 seconds old, and then falls evenly to silence at 140. Her last three seconds are a shade steeper, by 0.2% of a voice in all, so that she's silent by the time she may be dropped. Every other cook sings at a tenth of her usual strength, and comes evenly back to all of it over the chosen one's last 14 seconds. Then nobody is singled out.
 - A line names her, and gives how many cents each of her notes is above or below the gold studs.
 - Until your turn is over, your voice isn't lowered, and can't be chosen. You then join the family as any newcomer does, at a tenth. That happens in the silence between two bowls.
 - **Sing the original** adds a full voice that sings the recipe on the gold studs, on the beat. It never ages and is never lowered. It has the innermost ring, edged in gold, and the last row. It counts in the unison, but it teaches nobody, can't be singled out and never goes into your list. When the studs move, which is only between bowls, it moves with them.
@@ -45,24 +45,32 @@ Sound needs https or localhost. Anywhere else, the page says so and plays in sil
 ## The rules it keeps
 
 **Every bowl ends with the same amount of flour, so the closing unison is perfect.**
-- Proved: seven handfuls always weigh exactly 1200 g, and each is at least a pinch, whether they were learned, poured by you, or read from a link or from whatever was saved. From the moment the last handful lands until the bowl ends, every voice is at exactly 1200 cents, including yours. Nothing that you pour can cut that short or send the choir back.
+- Proved: seven handfuls always weigh exactly 1200 g, and each is at least a pinch, whether they were learned, poured by you, or read from a link or from whatever was saved. From the moment the last handful lands until the bowl ends, every voice is at exactly 1200 cents, including yours and the original's, whoever is singled out. Nothing that you pour can cut that short or send the choir back.
 - Proved: the music only ever waits for your unfinished bowl, and if you leave that alone, it's full within 18 seconds.
 - Only tested: that the samples form one pure tone, in which no voice cancels another, on the left, on the right and on a mono speaker. So are the eight seconds before you're helped, and the evenness of those handfuls.
 
 **The panes show the very intervals you hear.**
 - Proved: a ring's panes lie edge to edge, and each is as many cents wide as its handful weighs. A voice is inside its current pane while flour falls, and on one of that pane's edges otherwise. Each member of the family reaches the far edge before the next beat. No two voices share a generation, which is how the sound and the window tell them apart.
 - Proved: your own panes are the handfuls in your bowl, and then the one that's falling. You sing their total weight, except that your seventh waits for the choir's.
-- Proved: each press, release, pause and start raises the cue for the sound, and the choir takes the round that it's given, unless that's in a bowl which it has finished. Carrying the round from one to the other is only tested.
+- Proved: whatever you've chosen, the sound and the window are given every voice of the round, with its notes and panes unchanged, and nothing else but the original. That has the recipe on the gold studs, which only move between bowls, to the one that you've just filled.
+- Proved: each press, release, pause, start, choice and switch raises the cue for the sound, and the choir takes the round that it's given, unless that's in a bowl which it has finished. Carrying the round and your choices from one to the other is only tested.
 - Only tested: turning cents into hertz. Tests measure the pitch of young and old voices, of a slide, and of your own handfuls.
-- Only tested: turning cents into pixels. Tests read the panes, their light and the bright lines back from the canvas, including all ten rings of a full window before and after a cook leaves.
+- Only tested: turning cents into pixels. Tests read the panes, their light and the bright lines back from the canvas, including all ten rings of a full window before and after a cook leaves, the original's ring and the chosen cook's mark. So is finding the ring that you tapped.
 
 **Old voices fade so gradually that you never catch one leaving.**
-- Proved: the loudness that the synthesizer is given for a family member never rises, and never falls faster than 1.5% of a full voice a second, apart from rounding. It's at 1% or less for her last fourteen seconds, and she's only dropped once it's zero.
+- Proved: a family member's usual loudness never rises. Except in the half second after you choose, the loudness that the synthesizer is given for her never falls faster than 1.5% of a full voice a second, apart from rounding, whether she's singled out, lowered or neither. Unless she's singled out, it's at 1% or less for her last fourteen seconds. She's only dropped once it's zero.
+- Only tested: that a change of yours is smooth, with no click, however soon it follows another. It's proved to be over in half a second.
 - Proved: when the page catches up after a gap, it moves the round on by no more than the sound's clock counted, or two seconds if that's more. Reading the clocks is only tested, and so is going on to a bowl that the choir has already begun.
 - Proved: every voice that the synthesizer is handed goes to a tone, however large the crowd. That each is then heard at her loudness is only tested, in crowds of up to 32.
 - Only tested: that the samples follow that loudness for her whole life, without a click or clipping, and that no ring jumps when one goes. The choir's breath between bowls is separate from the fade, and so is a voice's drift to one side.
-- Only tested: a large crowd softens so as not to clip, and even then no voice loses more than 3% of a full one in a second.
+- Only tested: a large crowd softens so as not to clip, whatever you choose or switch, and even then no voice loses more than 3% of a full one in a second.
 - Only tested: the echo makes some notes louder than others, but leaves each with over half its strength, in either ear and at five sample rates.
+
+**How you listen never changes the family.**
+- Your choices are kept apart from the round, in a `Listening`, which can only read it. It's proved that choosing and switching never press or release the pour button for you.
+- Proved: once a change is over, a chosen cook, the others and the original have the strengths that are given above, and with nobody singled out each cook has her usual one. Your voice is never lowered in your turn. Only a member of the family whose life isn't over can be chosen, so neither you in your turn nor the original can.
+- Only tested: that five minutes of choosing and switching leave the same cooks, recipes and list, that neither starts the music, and that the samples have those strengths, with the chosen cook in the middle.
+- Only tested: the line and its cents, the marks, the keyboard's focus, and that the pour button stays put.
 
 **However long the page was stuck, the choir never goes back to a bowl that it has finished.**
 - Proved: neither singing nor any round that it's given takes the choir to an earlier bowl. Given such a round, or none, it keeps its own.
@@ -91,7 +99,8 @@ Sound needs https or localhost. Anywhere else, the page says so and plays in sil
 - The proofs cover calls that return, so they don't rule out a panic. Those about passing time are on `Round.tick`, which is one millisecond, and on `Round.advance`, which the page and the choir call. That's proved to be so many ticks and nothing else, assuming that each returns. The claims about the cue rely on Stet's experimental model of a page.
 - Counting milliseconds from the page's clock and from the samples is only tested. So are the controls, the captions, the recipe book, the list and the links.
 - A page test has no audio thread, so test/speaker.py plays the built page in Chromium, at 44.1 and 48 kHz, and listens at the destination. It checks your note and Agnes's, the pause, the volume, the unison after the echo, and that a stalled sound catches up with the window.
-- The other scripts in test/ check the echo, the weights that are carved in the frame, a browser that refuses sound, the clipboard and storage, the scrollbar, and a page that's stuck or paused. Sleep and long gaps are imitated by moving the clocks. Sleep hasn't been tried on a real laptop, nor a bare click from a real voice control.
+- test/listening.py listens in the same way to a chosen cook, and to the original while the page is catching up. It also plays one draw of the family twice, with and without choosing.
+- The other scripts in test/ check the echo, the weights that are carved in the frame and their size, a browser that refuses sound, the clipboard and storage, the scrollbar, and a page that's stuck or paused. Sleep and long gaps are imitated by moving the clocks. Sleep hasn't been tried on a real laptop, nor a bare click from a real voice control, nor a real screen reader.
 - slow/stuck.py sticks the page for two real minutes, and listens for the unison. `stet test` doesn't run it, so run `stet build && SITE=site/tmp/site slow/stuck.py`.
 - Nothing checks the decoration. The timbre, the hiss and the echo haven't been judged by ear.
 
@@ -102,10 +111,11 @@ In site/src:
 | Files | What's in them |
 |-|-|
 | bowl, learning, fading, family, score, turn, voice, round, timekeeping, backlog, keepsakes | The rules, with their claims. A `Round` is the whole piece as one value |
+| listening, part | The rules for how you hear a `Round`. A `Part` is a voice with the strength that you hear it at |
 | story, link | The captions, and recipes as they're written in links |
 | performance, sharing, saving | The page's state |
-| app, controls, recipe_book, your_recipes | The views |
+| app, controls, listening_controls, recipe_book, your_recipes | The views |
 | rose/ | The window |
-| audio/ | The synthesizer, which runs a copy of the `Round` on the audio thread |
+| audio/ | The synthesizer, which runs a copy of the `Round` and the `Listening` on the audio thread |
 
-The page uses Stet's look, its icons and extra/data_table. It leaves out widgets/shortcuts, which runs a command on a press, since the only key here has to be held and let go. "Your recipes" doesn't use extra/data_table, since each of its rows is one button, with no columns to head or sort.
+The page uses Stet's look, its icons and extra/data_table. It leaves out widgets/shortcuts, which runs a command on a press, since Space has to be held and let go, and Escape needs only one line. The switch is a button with that role, and not the look's checkbox, so that it hands Space back to pouring as the other buttons do. "Your recipes" doesn't use extra/data_table, since each of its rows is one button, with no columns to head or sort.
