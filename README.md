@@ -96,7 +96,7 @@ Sound needs https or localhost. Anywhere else, the page says so and plays in sil
 
 ## Where the checks stop
 
-- The proofs cover calls that return, so they don't rule out a panic. Those about passing time are on `Round.tick`, which is one millisecond, and on `Round.advance`, which the page and the choir call. That's proved to be so many ticks and nothing else, assuming that each returns. The claims about the cue rely on Stet's experimental model of a page.
+- The proofs cover calls that return, so they don't rule out a panic. Those about passing time are on `Round.tick`, which is one millisecond, and on `Round.advance`, which the page and the choir call. That's proved to be so many ticks and nothing else, assuming that each returns. The fade beside a chosen cook assumes that she has been born, which `Listening.choose` is proved to check. The claims about the cue rely on Stet's experimental model of a page.
 - Counting milliseconds from the page's clock and from the samples is only tested. So are the controls, the captions, the recipe book, the list and the links.
 - A page test has no audio thread, so test/speaker.py plays the built page in Chromium, at 44.1 and 48 kHz, and listens at the destination. It checks your note and Agnes's, the pause, the volume, the unison after the echo, and that a stalled sound catches up with the window.
 - test/listening.py listens in the same way to a chosen cook, and to the original while the page is catching up. It also plays one draw of the family twice, with and without choosing.

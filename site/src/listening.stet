@@ -28,11 +28,15 @@ pub fn Listening.new() -> Listening {
   Listening {}
 }
 
-// No change is still under way.
-spec fn Listening.is_settled(self) -> Bool {
-  @since_choosing == change_time
-    and @original_growth == if @sings_original { change_time } else { 0 }
+// How long the changes that are under way have still to go.
+spec fn Listening.time_to_settle(self) -> Int {
+  claim 0 <= result <= 500
+
+  switching = if @sings_original { change_time - @original_growth } else { @original_growth }
+  max(change_time - @since_choosing, switching)
 }
+
+spec fn Listening.is_settled(self) -> Bool { @time_to_settle() == 0 }
 
 // Her row stays until the bowl ends, even if her life ends sooner.
 pub fn can_be_chosen(cook: Cook) -> Bool { cook.age < fading.lifetime }
@@ -92,7 +96,7 @@ pub fn Listening.pass(edit self, milliseconds: Int) {
   require milliseconds >= 0
 
   // A change is over in half a second, and time alone undoes none.
-  claim if milliseconds >= 500 or (old self).is_settled() { @is_settled() }
+  claim @time_to_settle() == max((old self).time_to_settle() - milliseconds, 0)
   claim @chosen == old @chosen and @sings_original == old @sings_original
 
   step = min(milliseconds, change_time)
