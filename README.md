@@ -31,6 +31,14 @@ Sound needs https or localhost. Anywhere else, the page says so and plays in sil
 - The browser keeps the list, and its tabs share it. If saving is refused, or what's saved is damaged, the page still plays. A damaged recipe is left out, and costs no other. A bowl that couldn't be saved is listed, with a notice, only until the page next loads, which choosing a recipe does too.
 - Choosing a recipe starts the page afresh with it, as its link does, and doesn't reorder the list. If a link's recipe is in your list, its first cook is "You" and the copy button offers it. Without a link, the page opens with Agnes.
 
+### Tuning a handful
+
+- In your turn, **Up** adds a gram to the handful that you poured last, and **Down** takes one back. With Shift it's ten, and a key that's held repeats. **A gram less** and **A gram more** give one gram for each click or tap, and are dimmed when that would do nothing.
+- Tuning has the limits of pouring. It stops at a pinch, and in time to leave one for each handful that's still to come, so Shift may give fewer than ten grams. Your seventh handful can't be tuned, since it makes up the 1200 g.
+- Each change starts your eight seconds afresh. A press that changes nothing doesn't. The others go on fading for as long as you take.
+- It does nothing while your flour is falling, or from when the old hand takes over until you've poured again. It never starts a turn, a handful or the music. It works in a pause, and on a stuck page it counts in order with your presses.
+- Up and Down don't scroll the page in your turn, even when there's nothing to tune. They're left to the browser outside your turn, on the volume slider, and with Ctrl, Alt or Meta.
+
 ### Hearing one cook, and the original
 
 - **Single out a cook** by clicking or tapping her ring or her row, or by tabbing to her name and pressing Enter or Space. Choosing her again, Escape or **Hear everyone** ends it. Her ring is edged in white, and stays wide enough to read until her last three seconds.
