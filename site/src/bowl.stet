@@ -42,6 +42,34 @@ pub fn Bowl.add(edit self, wanted: Int) {
   @handfuls.push(if @handfuls_left() == 1 { @room() } else { wanted.clamp(pinch, @room()) })
 }
 
+// As much of a change to the latest handful as fits. The seventh has no leeway, since it makes up
+// whatever is missing.
+pub fn Bowl.leeway(self, grams: Int) -> Int {
+  if @is_full() { return 0 }
+  latest = @handfuls.last() else return 0
+  grams.clamp(pinch - latest, @room() - pinch)
+}
+
+// Adds to the latest handful, or takes from it if `grams` is negative.
+pub fn Bowl.tune(edit self, grams: Int) {
+  require @leeway(grams) != 0
+
+  claim @is_tuned_from(old self, grams)
+
+  change = @leeway(grams)
+  @handfuls[@handfuls.size - 1] += change
+}
+
+// Only the latest handful differs. It has gained `grams`, unless it stopped at a pinch, or in time to
+// leave one for each that's still to come.
+pub spec fn Bowl.is_tuned_from(self, earlier: Bowl, grams: Int) -> Bool {
+  count = earlier.handfuls.size
+  if count == 0 { return self == earlier }
+  kept = earlier.handfuls[..count - 1]
+  heaviest = 1200 - kept.sum() - 30 * (7 - count)
+  @handfuls == kept + [max(30, min(earlier.handfuls[count - 1] + grams, heaviest))]
+}
+
 // The recipe of a cook who aims for these six weights, and judges the seventh by feel.
 pub fn recipe_of(measures: [Int]) -> Recipe {
   require measures.size == handful_count - 1

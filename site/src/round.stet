@@ -139,6 +139,27 @@ pub fn Round.release(edit self) {
   if edit @turn is some(turn) { turn.release() }
 }
 
+pub fn Round.tune(edit self, grams: Int) {
+  // It touches nobody else's handfuls, and starts neither a turn nor a handful.
+  claim identical(self, Round { ..old self, turn: @turn })
+  claim @turn?.begun() == old @turn?.begun() and @is_held() == old @is_held()
+
+  // It never changes an earlier handful of hers, or a bowl that she has filled.
+  claim if old @turn is some(before) and @turn is some(turn) {
+    every i in 0..before.begun() - 1 { turn.bowl.handfuls[i] == before.bowl.handfuls[i] }
+  }
+
+  claim @your_recipe() == old @your_recipe()
+
+  claim if old @turn is some(before) and before.is_resting() {
+    @turn is some(turn) and turn.bowl.is_tuned_from(before.bowl, grams)
+  } else {
+    @turn == old @turn
+  }
+
+  if edit @turn is some(turn) { turn.tune(grams) }
+}
+
 // Whoever filled the latest bowl.
 spec fn Round.leader(self) -> Cook { @turn?.cook() else @family.cooks[0] }
 

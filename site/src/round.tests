@@ -173,3 +173,31 @@ test "whatever you do, every voice only climbs, and the round comes to its uniso
 
   expect round.levels().all(level => level == 1200)
 }
+
+test "your granddaughter learns from the weights that you tuned" {
+  var tuned = round_after(0), poured = round_after(0)
+  for grams in [400, 50, 50, 50, 400, 50, 0] {
+    tuned.pour(grams)
+    for _ in 0..3 { tuned.tune(10) }
+    poured.pour(grams + 30)
+  }
+
+  tuned.advance(4000)
+  poured.advance(4000)
+  expect tuned.your_recipe()?.handfuls == [430, 80, 80, 80, 430, 70, 30]
+  expect tuned.family.cooks.map(cook => cook.name()) == ["Maud", "You", "Agnes"]
+  expect tuned.family.youngest().recipe == poured.family.youngest().recipe
+}
+
+test "you can tune until everyone else has faded away, and the round still goes on" {
+  var round = round_after(30_000)
+  round.pour(100)
+  for _ in 0..40 {
+    round.tune(1)
+    round.advance(7000)
+  }
+
+  expect round.levels()[0] == 140 and not round.family.cooks.any(cook => cook.is_heard())
+  while round.turn is not none { round.tick() }
+  expect round.family.cooks.map(cook => cook.name()) == ["Rosa", "You"]
+}

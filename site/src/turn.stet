@@ -18,7 +18,7 @@ pub type Turn {
   pub readonly is_pouring: Bool = true,
   pub readonly is_guided: Bool = false,
   pub readonly age: Age = 0,
-  // This is the time since the flour last started or stopped.
+  // This is the time since the flour last started or stopped, or was tuned.
   elapsed: Int = 0,
 }
   claim @elapsed >= 0 and @age <= oldest_age
@@ -76,6 +76,33 @@ pub fn Turn.release(edit self) {
   }
 
   if @is_pouring and not @is_guided { @finish_handful() }
+}
+
+// She has poured a handful herself, and neither she nor the ghost has begun another.
+pub spec fn Turn.is_resting(self) -> Bool {
+  1 <= @bowl.handfuls.size <= 6 and not @is_pouring and not @is_guided
+}
+
+// Whether tuning by that much would change anything.
+pub fn Turn.can_tune(self, grams: Int) -> Bool {
+  not @is_pouring and not @is_guided and @bowl.leeway(grams) != 0
+}
+
+pub fn Turn.tune(edit self, grams: Int) {
+  claim if (old self).is_resting() {
+    @bowl.is_tuned_from(old @bowl, grams)
+  } else {
+    self == old self
+  }
+
+  // A change starts her eight seconds afresh, and does nothing else.
+  claim (@bowl != old @bowl) == (old self).can_tune(grams)
+  claim self
+    == if @bowl == old @bowl { old self } else { Turn { ..old self, bowl: @bowl, elapsed: 0 } }
+
+  if not @can_tune(grams) { return }
+  @bowl.tune(grams)
+  @elapsed = 0
 }
 
 pub fn Turn.tick(edit self) {

@@ -37,3 +37,55 @@ test "she can take her hand back from the ghost" {
   turn.wait(5000)
   expect turn.bowl.handfuls == [300, 300] and not turn.is_pouring
 }
+
+test "tuning changes the handful that she poured last, and the seventh makes up for it" {
+  var turn = Turn(2)
+  for (held, grams) in [(800, 4), (400, -1), (400, 10), (400, -10), (400, 0), (400, 1), (0, 5)] {
+    turn.pour(held)
+    turn.tune(grams)
+  }
+
+  expect turn.bowl.handfuls == [204, 99, 110, 90, 100, 101, 496]
+}
+
+test "tuning stops at a pinch, and in time to leave one for each handful to come" {
+  (held, grams, tuned) = each((140, -10, 30), (0, -1, 30), (3780, 10, 950), (6000, 1, 950))
+  var turn = Turn(2)
+  turn.pour(400)
+  turn.pour(held)
+  turn.tune(grams)
+  expect turn.bowl.handfuls == [100, tuned]
+}
+
+test "a change starts her eight seconds afresh, but a press that changes nothing doesn't" {
+  var turn = Turn(2)
+  turn.pour(124)
+  for _ in 0..2 {
+    turn.wait(7000)
+    turn.tune(-1)
+  }
+
+  turn.wait(999)
+  expect turn.bowl.handfuls == [30] and not turn.is_guided
+  turn.wait(1)
+  expect turn.is_guided
+}
+
+test "nothing is tuned while flour falls, or after the ghost's hand until she has poured again" {
+  var turn = Turn(2)
+  turn.pour(1200)
+  turn.press()
+  turn.wait(300)
+  turn.tune(1)
+  turn.pour(300)
+
+  // The ghost's handful falls for 600 milliseconds, and it then rests for 800.
+  for time in [8300, 600] {
+    turn.wait(time)
+    turn.tune(1)
+  }
+
+  turn.pour(400)
+  turn.tune(1)
+  expect turn.bowl.handfuls == [300, 150, 150, 101]
+}
