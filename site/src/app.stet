@@ -11,6 +11,8 @@ view Page() {
     class="dark"
     on.keydown={
       if event.key == " " { controls.hold_key(event, :space_bar) }
+      if event.key == "ArrowUp" { controls.tune_by_key(event, 1) }
+      if event.key == "ArrowDown" { controls.tune_by_key(event, -1) }
       if event.key == "Escape" { performance.hear_everyone() }
     }
     on.keyup={

@@ -4,7 +4,7 @@ import ./round { Round, after_ticks }
 // Making up more than this at once would freeze the page. It takes about a twentieth of a second.
 const longest_stride = 90_000
 
-pub type Gesture = press | release
+pub type Gesture = press | release | tune(grams: Int)
 
 // The gestures wait for the time. The choir has already sung that without them, so the round would
 // part from the choir's if they came any sooner.
@@ -15,6 +15,12 @@ pub type Backlog { pub readonly time: Int = 0, pub readonly gestures: List<Gestu
 pub fn Backlog.new() -> Backlog { Backlog {} }
 
 pub fn Backlog.is_empty(self) -> Bool { @time == 0 }
+
+// Whether the listener is holding on, counting the presses and releases that are still waiting.
+pub fn Backlog.is_held(self, round: Round) -> Bool {
+  latest = @gestures.last_where(gesture => gesture is not :tune(_)) else return round.is_held()
+  latest == :press
+}
 
 // Moves the round on, unless it's already behind, and keeps whatever time is left over.
 pub fn Backlog.pass(edit self, milliseconds: Int, edit round: Round) {
@@ -60,5 +66,6 @@ fn Gesture.apply(self, edit round: Round) {
   match self {
     :press => round.press()
     :release => round.release()
+    :tune(grams) => round.tune(grams)
   }
 }

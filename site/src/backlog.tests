@@ -17,7 +17,11 @@ test "however long the page was stuck, its round comes to where the choir's is" 
 
   choir.advance(gap + 16)
   for gesture in meanwhile {
-    if gesture == :press { choir.press() } else { choir.release() }
+    match gesture {
+      :press => choir.press()
+      :release => choir.release()
+      :tune(grams) => choir.tune(grams)
+    }
   }
 
   expect page.voices() == choir.voices() and page.turn == choir.turn
@@ -63,4 +67,18 @@ test "an hour is made up a stride at a time, and a tap is poured once that's don
 
   expect strides == 40 and round.bowls_finished == 257 and round.time == 2000
   expect round.turn?.bowl.handfuls == [30]
+}
+
+test "tuning waits its turn among the presses, and neither takes hold nor lets go" {
+  var round = Round(1), backlog = Backlog()
+  backlog.pass(3_600_000, edit round)
+  for gesture in [Gesture.tune(1), :press, :tune(2)] { backlog.perform(gesture, edit round) }
+  expect backlog.is_held(round)
+  for gesture in [Gesture.release, :tune(-1), :tune(10), :press, :release, :tune(4)] {
+    backlog.perform(gesture, edit round)
+  }
+
+  expect not backlog.is_held(round)
+  while not backlog.is_empty() { backlog.work_off(edit round) }
+  expect round.turn?.bowl.handfuls == [40, 34]
 }

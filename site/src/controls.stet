@@ -79,6 +79,15 @@ task let_go_on_leaving {
   }
 }
 
+// Outside your turn, the arrows scroll the page.
+pub fn tune_by_key(event: KeyEvent, direction: Int) {
+  if event.ctrl or event.alt or event.meta { return }
+  performance.catch_up()
+  if not performance.is_your_turn { return }
+  event.prevent_default()
+  performance.tune(direction * (if event.shift { 10 } else { 1 }))
+}
+
 fn play_or_pause() {
   if performance.stage == :playing { return performance.pause() }
   performance.play()
@@ -106,6 +115,8 @@ pub view Controls() {
         max="100"
         value={speaker.volume}
         on.input={speaker.set_volume(value)}
+        // Here the arrows set the volume, even in your turn.
+        on.keydown={if event.key.starts_with("Arrow") { event.stop_propagation() }}
       />
     </label>
     if performance.round.your_recipe() is some(recipe) { <ShareButton recipe={recipe}/> }

@@ -1,9 +1,7 @@
 import test_tabs { BrowserTab, css, wait }
-import ./helpers { bare_click, listening, opened, pour, rows, sparingly }
+import ./helpers { bare_click, listening, opened, pour, rows, sparingly, weight }
 
 with test_tabs
-
-fn weight(tab: BrowserTab) -> Text { tab.texts(css(".weight"))[0] }
 
 test "holding Space pours, from the first screen or after a click on Listen" {
   set_time_limit(120s)

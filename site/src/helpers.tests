@@ -29,6 +29,9 @@ pub fn pour(tab: BrowserTab, weights: [Int]) {
   }
 }
 
+// What the bowl in the middle says.
+pub fn weight(tab: BrowserTab) -> Text { tab.texts(css(".weight"))[0] }
+
 // The lines of the recipe book.
 pub fn rows(tab: BrowserTab) -> List<Text> { tab.texts(css("tbody tr:has(.handful)")) }
 

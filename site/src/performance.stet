@@ -23,7 +23,8 @@ pub live singled_out = @listening.singled_out(@round)
 
 var backlog = Backlog()
 pub live is_behind = not @backlog.is_empty()
-pub live is_held = @backlog.gestures.last().map(gesture => gesture == :press) else @round.is_held()
+pub live is_held = @backlog.is_held(@round)
+pub live is_your_turn = @round.turn is not none or @backlog.gestures.has(:press)
 
 // This changes whenever the sound should take a fresh copy of the round and the listening.
 pub var cue = 0
@@ -61,6 +62,13 @@ pub fn release() {
 
   catch_up_and_cue()
   @backlog.perform(:release, edit @round)
+}
+
+pub fn tune(grams: Int) {
+  claim @cue != old @cue and @stage == old @stage
+
+  catch_up_and_cue()
+  @backlog.perform(:tune(grams), edit @round)
 }
 
 pub fn choose_cook(generation: Int) {
