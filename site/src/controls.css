@@ -18,6 +18,12 @@ button.inviting.held { background: #fffaf0; box-shadow: 0 0 2rem rgb(255 236 190
 
 #pour { gap: 0.75rem; touch-action: none; user-select: none; -webkit-user-select: none }
 
+.tuning { grid-column: 1 / -1; display: grid; grid-template-columns: 1fr 1fr; gap: 0.75rem }
+
+/* A quick run of taps mustn't zoom the page, or select the words. */
+.tuning button { height: 2.75rem; gap: 0.75rem; font-size: 1rem; touch-action: manipulation; user-select: none; -webkit-user-select: none }
+.tuning button[aria-disabled=true] { background: none; opacity: 0.5; cursor: default }
+
 kbd {
   padding: 0.1rem 0.6rem;
   border: 1px solid;

@@ -106,6 +106,10 @@ pub view Controls() {
       }
     </Button>
     <PourButton is_inviting={@is_playing}/>
+    <div class="tuning">
+      <TuneButton grams={-1} shortcut="ArrowDown">"A gram less" <kbd aria-hidden="true">"↓"</kbd></TuneButton>
+      <TuneButton grams={1} shortcut="ArrowUp">"A gram more" <kbd aria-hidden="true">"↑"</kbd></TuneButton>
+    </div>
     <label class="volume">
       <Icon name={if speaker.volume == 0 { icons.volume_x } else { icons.volume_2 }}/>
       <input
@@ -122,6 +126,17 @@ pub view Controls() {
     if performance.round.your_recipe() is some(recipe) { <ShareButton recipe={recipe}/> }
     <Notices/>
   </div>
+}
+
+// It's only dimmed, since a disabled button would lose the focus, and the clicks on a stuck page.
+view TuneButton(grams: Int, shortcut: Str, children: view()) {
+  <Button
+    aria-keyshortcuts={shortcut}
+    aria-disabled={performance.round.turn?.can_tune(grams) != true}
+    on.press={performance.tune(grams)}
+  >
+    children()
+  </Button>
 }
 
 view ShareButton(recipe: Recipe) {

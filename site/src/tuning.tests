@@ -1,5 +1,5 @@
-import test_tabs { BrowserTab, css, wait }
-import ./helpers { opened, pour, rows, skip, sparingly, weight }
+import test_tabs { BrowserTab, css, open_blank_tab, wait }
+import ./helpers { bare_click, opened, pour, rows, skip, sparingly, weight }
 
 with test_tabs
 
@@ -87,12 +87,14 @@ test "tuning starts neither the music nor a turn, and does nothing while your fl
   set_time_limit(120s)
   tab = sparingly(opened())
   tab.press("up")
+  tab.click("A gram more")
   wait(3s)
   expect tab.is_visible("Listen") and weight(tab) == "0 g" and rows(tab).size == 1
 
   tab.click("Listen")
   skip(tab, 15s)
   tab.press("up")
+  tab.click("A gram more")
   expect tab.texts(css("button.cook")) == ["Ottilie", "Agnes"]
 
   tab.key_down("space")
@@ -128,4 +130,55 @@ test "you can tune from the row of a cook whom you've singled out" {
   tab.press_in("Agnes", "enter")
   tab.press("up")
   expect weight(tab) == "201 g" and tab.is_focused("Agnes")
+}
+
+test "on a phone, taps tune without moving the pour button, and Space still pours" {
+  set_time_limit(120s)
+  tab = open_blank_tab()
+  tab.add_touch_screen()
+  tab.visit("/")
+  tab.set_frame_rate(2)
+  (width, height) = each((390, 664), (320, 640), (820, 390))
+  tab.resize(width, height)
+  pour_button = tab.bounding_box("Hold to pour")
+  pour(tab, [200])
+  for label in ["A gram more", "A gram more", "A gram more", "A gram less"] {
+    box = tab.bounding_box(label)
+    expect box.x + box.width <= F64(width) and box.y + box.height <= F64(height)
+    tab.tap(label)
+    expect tab.bounding_box("Hold to pour") == pour_button
+  }
+
+  pour(tab, [100])
+  expect rows(tab)[0] == "You 202 100 · · · · · 302"
+  expect tab.bounding_box("Hold to pour") == pour_button
+  expect not tab.overflows_horizontally(css("html"))
+}
+
+test "the buttons take a mouse, a bare click or the keyboard, which keeps its place" {
+  tab = poured()
+  tab.click("A gram less")
+  pour(tab, [100])
+  bare_click(tab, "A gram less")
+  tab.press_in("A gram more", "space")
+  for key in ["enter", "space", "up"] { tab.press(key) }
+  expect rows(tab)[0] == "You 199 103 · · · · · 302" and tab.is_focused("A gram more")
+}
+
+fn dimmed(tab: BrowserTab) -> List<Bool> {
+  ["A gram less", "A gram more"].map(label => tab.attribute(label, "aria-disabled") == "true")
+}
+
+test "a button is dimmed when it would do nothing" {
+  set_time_limit(120s)
+  tab = sparingly(opened())
+  expect dimmed(tab) == [true, true]
+  tab.press("space")
+  expect dimmed(tab) == [true, false]
+  tab.click("A gram more")
+  expect dimmed(tab) == [false, false]
+  tab.key_down("space")
+  expect dimmed(tab) == [true, true]
+  wait(5s)
+  expect dimmed(tab) == [false, true] and weight(tab) == "1050 g"
 }
