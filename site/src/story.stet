@@ -99,14 +99,18 @@ fn instructions(turn: Turn) -> Caption {
     }
   }
 
+  // A pinch in a bowl that's nearly full can't go either way.
+  can_tune = turn.can_tune(-1) or turn.can_tune(1)
   text = if turn.is_guided {
     "An old hand has closed over yours, to finish the bowl. Hold to take over again."
   } else if turn.bowl.handfuls_left() == 1 {
     "Press once more. You’ll judge this one by feel, and it will come out right."
+      + (if can_tune { " Until then, you can tune your sixth." } else { "" })
   } else if turn.bowl.room() == bowl.pinch {
     "The bowl is nearly full, so there’s only room for pinches now."
+      + (if can_tune { " Tune down to make more room." } else { "" })
   } else {
-    "Hold to pour, and let go to keep the note. The longer you hold, the higher you climb."
+    "Hold to pour, and let go to keep the note. The longer you hold, the higher you climb. Then tune it, gram by gram."
   }
 
   Caption { title: "Your handful {turn.bowl.handfuls.size + 1} of {handful_count}", text }

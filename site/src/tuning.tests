@@ -182,3 +182,15 @@ test "a button is dimmed when it would do nothing" {
   wait(5s)
   expect dimmed(tab) == [false, true] and weight(tab) == "1050 g"
 }
+
+test "the instructions for tuning don't move the pour button" {
+  set_time_limit(120s)
+  tab = sparingly(opened())
+  tab.resize(each(320, 390, 1280), 700)
+  pour_button = tab.bounding_box("Hold to pour")
+  for _ in 0..6 {
+    tab.press("space")
+    expect tab.has_text(css(".caption"), "tune")
+    expect tab.bounding_box("Hold to pour") == pour_button
+  }
+}
