@@ -101,6 +101,20 @@ test "your bright line is at your own note, and Agnes's at hers" {
   expect is_note_at(tab, 170.0, 316) and not is_note_at(tab, 170.0, 700)
 }
 
+test "your pane and your bright line follow your tuning, even in a pause" {
+  set_time_limit(120s)
+  tab = listening_closely()
+  pour(tab, [200])
+  if each(true, false) { tab.click("Pause") }
+  wait(500ms)
+  for _ in 0..4 { tab.press("up") }
+  wait(250ms)
+  expect is_note_at(tab, 330.0, 204) and not is_note_at(tab, 330.0, 200)
+  for _ in 0..5 { tab.press("shift+down") }
+  wait(250ms)
+  expect is_lit_between(tab, 330.0, 0, 154) and is_lit_between(tab, 170.0, 0, 204)
+}
+
 // The middle of each of ten rings, youngest first, this many seconds into a bowl.
 fn middles_of_ten_rings(seconds: F64) -> List<F64> {
   shares = List.filled_by(10, place => (1.0 - (seconds + 14.0 * F64(place)) / 140.0).pow(0.8))
