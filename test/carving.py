@@ -4,7 +4,7 @@ import math
 import sys
 
 sys.dont_write_bytecode = True
-from page import expect, opened, pour_the_largest_handful, tap, wait_until
+from page import DOWN, UP, expect, opened, pour_the_largest_handful, tap, wait_until
 
 # This keeps the words that have been drawn since a canvas was last cleared, where they are, and
 # how large they are on the page.
@@ -53,5 +53,8 @@ with opened("with a reader for its canvas", READER) as tab:
     for height in [480, 664, 844]:
         check_type_size(tab, height)
     pour_the_largest_handful(tab)
+    tab.press_in("#pour", DOWN)
+    wait_until("a weight that you tune is carved afresh", lambda: is_carved(tab, [1019]))
+    tab.press_in("#pour", UP)
     tap(tab, 6)
     wait_until("yours take their place", lambda: is_carved(tab, [1020, 30, 30, 30, 30, 30, 30]))

@@ -92,12 +92,13 @@ def check_losing_time(tab):
     )
 
 
-for check in [
-    check_sticking_for_long,
-    check_pouring_while_behind,
-    check_singing_while_behind,
-    check_saving_while_stuck,
-    check_losing_time,
-]:
-    with opened("with a microphone", script("microphone.js")) as tab:
-        check(tab)
+if __name__ == "__main__":
+    for check in [
+        check_sticking_for_long,
+        check_pouring_while_behind,
+        check_singing_while_behind,
+        check_saving_while_stuck,
+        check_losing_time,
+    ]:
+        with opened("with a microphone", script("microphone.js")) as tab:
+            check(tab)

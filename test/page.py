@@ -8,6 +8,8 @@ import time
 import chromium
 
 SPACE = {"key": " ", "code": "Space", "windowsVirtualKeyCode": 32}
+UP = {"key": "ArrowUp", "code": "ArrowUp", "windowsVirtualKeyCode": 38}
+DOWN = {"key": "ArrowDown", "code": "ArrowDown", "windowsVirtualKeyCode": 40}
 
 PLAY_BUTTON = ".controls button"
 PATIENCE_SECONDS = 45

@@ -1,0 +1,86 @@
+#!/usr/bin/env python3
+"""Checks that tuning reaches the speaker, when the arrows scroll instead, and tuning on a stuck page."""
+import sys
+
+sys.dont_write_bytecode = True
+import catching_up
+from page import DOWN, PLAY_BUTTON, SPACE, UP, expect, opened, pour_the_largest_handful, script
+from page import tap, wait_until, weight
+from speaker import listen
+
+SHIFT = {"modifiers": 8}
+
+# This hears each key after the page has.
+WATCH_KEYS = "addEventListener('keydown', event => setTimeout(() => window.wasTaken = event.defaultPrevented))"
+
+
+def wait_to_hear_on_the_left(tab, description, cents):
+    """The microphone may read its channels a block apart, which spoils their sum."""
+    wait_until(description, lambda: any(left.has_note(cents, 80) for left in listen(tab)[:1]))
+
+
+def check_hearing(tab):
+    tab.press_in("#pour", UP)
+    tab.press_in(".tuning button", SPACE)
+    expect("tuning before Listen starts no sound", tab.evaluate("microphone.context") is None)
+
+    pour_the_largest_handful(tab)
+    tab.press_in("#pour", DOWN | SHIFT)
+    for _ in range(2):
+        tab.press_in("#pour", UP)
+    wait_to_hear_on_the_left(tab, "you sing the weight that you tuned", 1012)
+
+    tab.press_in(PLAY_BUTTON, SPACE)
+    is_resting = lambda: tab.evaluate("microphone.context.state") == "suspended"
+    wait_until("the audio thread rests in a pause", is_resting)
+    for _ in range(2):
+        tab.press_in("#pour", DOWN)
+    wait_until("tuning then leaves it resting", lambda: weight(tab) == 1010 and is_resting())
+    tab.press_in(PLAY_BUTTON, SPACE)
+    wait_to_hear_on_the_left(tab, "Listen takes up the note that you tuned in the pause", 1010)
+
+
+def is_down_taken(tab):
+    tab.press_in("#pour", DOWN)
+    return tab.evaluate("new Promise(resolve => setTimeout(() => resolve(wasTaken)))")
+
+
+def check_scrolling(tab):
+    expect("before your turn, Down is left to the browser", not is_down_taken(tab))
+    wait_until("it scrolls the page", lambda: tab.evaluate("scrollY") > 0)
+    tap(tab, 1)
+    expect("in your turn it isn't, even with a pinch that can't be made lighter", is_down_taken(tab))
+    tap(tab, 6)
+    wait_until("after your turn, it's the browser's again", lambda: not is_down_taken(tab))
+
+
+def check_order_while_behind(tab):
+    catching_up.listen(tab)
+
+    # The first Up comes before your turn, and the second while the flour is falling.
+    taken = tab.evaluate(f"""{{
+      ({catching_up.STICK_UNTIL})(14 * 290 + 1);
+      const pour = document.querySelector("#pour");
+      const more = document.querySelectorAll(".tuning button")[1];
+      const up = shiftKey => !pour.dispatchEvent(
+        new KeyboardEvent("keydown", {{ key: "ArrowUp", shiftKey, bubbles: true, cancelable: true }}),
+      );
+      const taken = [up()];
+      pour.click();
+      taken.push(up());
+      pour.click();
+      taken.push(up(true));
+      pour.click();
+      pour.click();
+      more.click();
+      taken.push(up());
+      taken;
+    }}""")
+    expect("a page that's behind keeps the arrows once you've pressed", taken == [False, True, True, True])
+    yours = "[...document.querySelectorAll('tbody tr:has(.you) .handful')].map(cell => cell.textContent)"
+    wait_until("tuning counts in order with your presses", lambda: tab.evaluate(yours) == ["40", "32"])
+
+
+for check in [check_hearing, check_scrolling, check_order_while_behind]:
+    with opened("with a microphone", script("microphone.js") + WATCH_KEYS) as tab:
+        check(tab)
