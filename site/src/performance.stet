@@ -65,7 +65,8 @@ pub fn release() {
 }
 
 pub fn tune(grams: Int) {
-  claim @cue != old @cue and @stage == old @stage
+  claim @cue != old @cue
+  claim play never called and speaker.wake never called
 
   catch_up_and_cue()
   @backlog.perform(:tune(grams), edit @round)
