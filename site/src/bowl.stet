@@ -60,8 +60,8 @@ pub fn Bowl.tune(edit self, grams: Int) {
   @handfuls[@handfuls.size - 1] += change
 }
 
-// Only the latest handful differs. It has gained `grams`, unless it stopped at a pinch, or in time to
-// leave one for each that's still to come.
+// Only the latest handful differs. It has gained `grams`, unless it stopped at a pinch, or in time
+// to leave one for each that's still to come.
 pub spec fn Bowl.is_tuned_from(self, earlier: Bowl, grams: Int) -> Bool {
   count = earlier.handfuls.size
   if count == 0 { return self == earlier }

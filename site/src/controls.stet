@@ -107,8 +107,8 @@ pub view Controls() {
     </Button>
     <PourButton is_inviting={@is_playing}/>
     <div class="tuning">
-      <TuneButton grams={-1} shortcut="ArrowDown">"A gram less" <kbd aria-hidden="true">"↓"</kbd></TuneButton>
-      <TuneButton grams={1} shortcut="ArrowUp">"A gram more" <kbd aria-hidden="true">"↑"</kbd></TuneButton>
+      <TuneButton label="A gram less" grams={-1} shortcut="ArrowDown" key_cap="↓"/>
+      <TuneButton label="A gram more" grams={1} shortcut="ArrowUp" key_cap="↑"/>
     </div>
     <label class="volume">
       <Icon name={if speaker.volume == 0 { icons.volume_x } else { icons.volume_2 }}/>
@@ -129,13 +129,14 @@ pub view Controls() {
 }
 
 // It's only dimmed, since a disabled button would lose the focus, and the clicks on a stuck page.
-view TuneButton(grams: Int, shortcut: Str, children: view()) {
+view TuneButton(label: Str, grams: Int, shortcut: Str, key_cap: Str) {
   <Button
     aria-keyshortcuts={shortcut}
     aria-disabled={performance.round.turn?.can_tune(grams) != true}
     on.press={performance.tune(grams)}
   >
-    children()
+    {label}
+    <kbd aria-hidden="true">{key_cap}</kbd>
   </Button>
 }
 
