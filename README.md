@@ -25,7 +25,7 @@ Sound needs https or localhost. Anywhere else, the page says so and plays in sil
 - **A bare click** on the button, as some voice controls send, takes hold, and the next lets go. That hold also ends when its handful does. One that begins in the unison waits for the next bowl, as a key does.
 - A handful is never less than a pinch of 30 g, so the flour stops in time to leave one for each that's still to come.
 - Nothing interrupts the closing unison. If you press afresh once the last handful has begun to fall, and hold on through the unison, you pour the next bowl. A key that's still down from your seventh handful starts no new bowl, and your granddaughter sings next.
-- If you stop for eight seconds, your bowl is finished for you in even handfuls. You can take over again.
+- If you neither pour nor tune for eight seconds, your bowl is finished for you in even handfuls. You can take over again.
 - Your descendants then learn from you, and the gold studs on the rim keep your notes. **Copy a link to your recipe** starts a friend's family with the last bowl that you filled.
 - **Your recipes** lists the last ten different bowls that you filled, newest first, and is hidden while it's empty. A bowl goes in as soon as it's full, even if it was finished for you, and one that's already there moves to the top. Nobody else's goes in.
 - The browser keeps the list, and its tabs share it. If saving is refused, or what's saved is damaged, the page still plays. A damaged recipe is left out, and costs no other. A bowl that couldn't be saved is listed, with a notice, only until the page next loads, which choosing a recipe does too.
@@ -53,7 +53,7 @@ Sound needs https or localhost. Anywhere else, the page says so and plays in sil
 ## The rules it keeps
 
 **Every bowl ends with the same amount of flour, so the closing unison is perfect.**
-- Proved: seven handfuls always weigh exactly 1200 g, and each is at least a pinch, whether they were learned, poured by you, or read from a link or from whatever was saved. From the moment the last handful lands until the bowl ends, every voice is at exactly 1200 cents, including yours and the original's, whoever is singled out. Nothing that you pour can cut that short or send the choir back.
+- Proved: seven handfuls always weigh exactly 1200 g, and each is at least a pinch, whether they were learned, poured or tuned by you, or read from a link or from whatever was saved. From the moment the last handful lands until the bowl ends, every voice is at exactly 1200 cents, including yours and the original's, whoever is singled out. Nothing that you pour or tune can cut that short or send the choir back.
 - Proved: the music only ever waits for your unfinished bowl, and if you leave that alone, it's full within 18 seconds.
 - Only tested: that the samples form one pure tone, in which no voice cancels another, on the left, on the right and on a mono speaker. So are the eight seconds before you're helped, and the evenness of those handfuls.
 
@@ -61,8 +61,8 @@ Sound needs https or localhost. Anywhere else, the page says so and plays in sil
 - Proved: a ring's panes lie edge to edge, and each is as many cents wide as its handful weighs. A voice is inside its current pane while flour falls, and on one of that pane's edges otherwise. Each member of the family reaches the far edge before the next beat. No two voices share a generation, which is how the sound and the window tell them apart.
 - Proved: your own panes are the handfuls in your bowl, and then the one that's falling. You sing their total weight, except that your seventh waits for the choir's.
 - Proved: whatever you've chosen, the sound and the window are given every voice of the round, with its notes and panes unchanged, and nothing else but the original. That has the recipe on the gold studs, which only move between bowls, to the one that you've just filled.
-- Proved: each press, release, pause, start, choice and switch raises the cue for the sound, and the choir takes the round that it's given, unless that's in a bowl which it has finished. Carrying the round and your choices from one to the other is only tested.
-- Only tested: turning cents into hertz. Tests measure the pitch of young and old voices, of a slide, and of your own handfuls.
+- Proved: each press, release, tuning, pause, start, choice and switch raises the cue for the sound, and the choir takes the round that it's given, unless that's in a bowl which it has finished. Carrying the round and your choices from one to the other is only tested.
+- Only tested: turning cents into hertz. Tests measure the pitch of young and old voices, of a slide, and of your own handfuls, as poured and as tuned.
 - Only tested: turning cents into pixels. Tests read the panes, their light and the bright lines back from the canvas, including all ten rings of a full window before and after a cook leaves, the original's ring and the chosen cook's mark. So is finding the ring that you tapped.
 
 **Old voices fade so gradually that you never catch one leaving.**
@@ -83,7 +83,7 @@ Sound needs https or localhost. Anywhere else, the page says so and plays in sil
 **However long the page was stuck, the choir never goes back to a bowl that it has finished.**
 - Proved: neither singing nor any round that it's given takes the choir to an earlier bowl. Given such a round, or none, it keeps its own.
 - Proved: after a gap of over two seconds, the round is owed all the time that the sound's clock counted. Each stride leaves less, and loses none. The last stride is only tested, if presses are waiting for it.
-- Only tested: that the round comes to just where the choir's is, with your presses in order, that the choir is left alone until then, and that the page goes on to the choir's bowl if its clocks missed one.
+- Only tested: that the round comes to just where the choir's is, with your presses and tuning in order, that the choir is left alone until then, and that the page goes on to the choir's bowl if its clocks missed one.
 
 **What you pour is kept, and passed down.**
 - Proved: no press, release or wait changes a handful that you've poured. Letting go while you pour adds what has fallen, or a pinch if that's more. When your turn ends, you join the family with that bowl.
@@ -91,6 +91,13 @@ Sound needs https or localhost. Anywhere else, the page says so and plays in sil
 - Proved: the recipe that the round offers for a link is your latest full bowl, from the moment that it's full. Until you fill one, it's the link's recipe if that's in your list, and otherwise there's none.
 - Only tested: that the button shows and copies it, at each stage of a bowl and long after your voice has faded.
 - Only tested: turning keys, fingers and bare clicks into presses, so that none counts twice, and the 250 g a second.
+
+**Tuning changes only the handful that you poured last.**
+- Proved: it never changes an earlier handful of yours, a full bowl or anyone else's, and starts neither a turn nor a handful. Between your own handfuls, the last one gains or loses just the grams that are asked for, within the limits of pouring. At any other time, nothing changes.
+- Proved: a change sets your wait back to zero, and a press that changes nothing leaves it running.
+- Tuning changes the bowl itself, so what's proved above of your panes, your note, your link and your granddaughter holds of the tuned weights. That they reach "Your recipes" is only tested.
+- Only tested: turning keys and taps into grams, the volume slider, scrolling, the dimming, that the music isn't started or a pause ended, and that the pour button stays put.
+- Only tested: that the samples follow at once, without a click, and stop shivering when you reach Agnes's note.
 
 **A bowl that you've filled stays in your list until ten newer ones have pushed it out.**
 - Proved: the list has at most ten recipes, and no two are the same. Adding one puts it on top and keeps the others in order. Only the tenth can go, and only for one that wasn't there.
@@ -108,6 +115,7 @@ Sound needs https or localhost. Anywhere else, the page says so and plays in sil
 - Counting milliseconds from the page's clock and from the samples is only tested. So are the controls, the captions, the recipe book, the list and the links.
 - A page test has no audio thread, so test/speaker.py plays the built page in Chromium, at 44.1 and 48 kHz, and listens at the destination. It checks your note and Agnes's, the pause, the volume, the unison after the echo, and that a stalled sound catches up with the window.
 - test/listening.py listens in the same way to a chosen cook, and to the original while the page is catching up. It also plays one draw of the family twice, with and without choosing.
+- test/tuning.py listens to a note that you've tuned, in a pause too. It also checks when the arrows scroll, and tunes while the page is catching up.
 - The other scripts in test/ check the echo, the weights that are carved in the frame and their size, a browser that refuses sound, the clipboard and storage, the scrollbar, and a page that's stuck or paused. Sleep and long gaps are imitated by moving the clocks. Sleep hasn't been tried on a real laptop, nor a bare click from a real voice control, nor a real screen reader.
 - slow/stuck.py sticks the page for two real minutes, and listens for the unison. `stet test` doesn't run it, so run `stet build && SITE=site/tmp/site slow/stuck.py`.
 - Nothing checks the decoration. The timbre, the hiss and the echo haven't been judged by ear.
@@ -126,4 +134,4 @@ In site/src:
 | rose/ | The window |
 | audio/ | The synthesizer, which runs a copy of the `Round` and the `Listening` on the audio thread |
 
-The page uses Stet's look, its icons and extra/data_table. It leaves out widgets/shortcuts, which runs a command on a press, since Space has to be held and let go, and Escape needs only one line. The switch is a button with that role, and not the look's checkbox, so that it hands Space back to pouring as the other buttons do. "Your recipes" doesn't use extra/data_table, since each of its rows is one button, with no columns to head or sort.
+The page uses Stet's look, its icons and extra/data_table. It leaves out widgets/shortcuts, which runs a command on a press, since Space has to be held and let go, and Escape and the arrows need only a few lines. The switch is a button with that role, and not the look's checkbox, so that it hands Space back to pouring as the other buttons do. "Your recipes" doesn't use extra/data_table, since each of its rows is one button, with no columns to head or sort.
