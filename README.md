@@ -52,49 +52,57 @@ Sound needs https or localhost. Anywhere else, the page says so and plays in sil
 
 ## The rules it keeps
 
+The window and the sound each follow their own copy of the round. The page keeps one, and hands it to the choir, which makes the sound.
+
+"Proved" covers the rules that work out each weight, note and loudness. The wiring around those rules is only tested: passing them your presses, tuning and choices, and the time on the clocks, and carrying their answers to the window and the speaker. That gap applies to every rule below.
+
 **Every bowl ends with the same amount of flour, so the closing unison is perfect.**
-- Proved: seven handfuls always weigh exactly 1200 g, and each is at least a pinch, whether they were learned, poured or tuned by you, or read from a link or from whatever was saved. From the moment the last handful lands until the bowl ends, every voice is at exactly 1200 cents, including yours and the original's, whoever is singled out. Nothing that you pour or tune can cut that short or send the choir back.
+- Proved: seven handfuls always weigh exactly 1200 g, and each is at least a pinch, whether they were learned, poured or tuned by you, or read from a link or from whatever was saved.
+- Proved: from the moment the last handful lands until the bowl ends, every voice is at exactly 1200 cents, including yours and the original's, whoever is singled out. Nothing that you pour or tune can cut that short or send the choir back.
 - Proved: the music only ever waits for your unfinished bowl, and if you leave that alone, it's full within 18 seconds.
 - Only tested: that the samples form one pure tone, in which no voice cancels another, on the left, on the right and on a mono speaker. So are the eight seconds before you're helped, and the evenness of those handfuls.
 
 **The panes show the very intervals you hear.**
 - Proved: a ring's panes lie edge to edge, and each is as many cents wide as its handful weighs. A voice is inside its current pane while flour falls, and on one of that pane's edges otherwise. Each member of the family reaches the far edge before the next beat. No two voices share a generation, which is how the sound and the window tell them apart.
 - Proved: your own panes are the handfuls in your bowl, and then the one that's falling. You sing their total weight, except that your seventh waits for the choir's.
-- Proved: whatever you've chosen, the sound and the window are given every voice of the round, with its notes and panes unchanged, and nothing else but the original. That has the recipe on the gold studs, which only move between bowls, to the one that you've just filled.
-- Proved: each press, release, tuning, pause, start, choice and switch raises the cue for the sound, and the choir takes the round that it's given, unless that's in a bowl which it has finished. Carrying the round and your choices from one to the other is only tested.
+- Proved: singling out a cook or switching on the original removes no voice, changes no note or pane, and adds no voice but the original.
+- Proved: the original sings the recipe on the gold studs. They only move between bowls, and only to the bowl that you've just filled.
+- Proved: whenever you pour, let go, tune, pause, start, choose or switch, the page asks for the sound to be brought up to date. That the sound then follows is only tested.
 - Only tested: turning cents into hertz. Tests measure the pitch of young and old voices, of a slide, and of your own handfuls, as poured and as tuned.
 - Only tested: turning cents into pixels. Tests read the panes, their light and the bright lines back from the canvas, including all ten rings of a full window before and after a cook leaves, the original's ring and the chosen cook's mark. So is finding the ring that you tapped.
 
 **Old voices fade so gradually that you never catch one leaving.**
-- Proved: a family member's usual loudness never rises. Except in the half second after you choose, the loudness that the synthesizer is given for her never falls faster than 1.5% of a full voice a second, apart from rounding, whether she's singled out, lowered or neither. Unless she's singled out, it's at 1% or less for her last fourteen seconds. She's only dropped once it's zero.
-- Only tested: that a change of yours is smooth, with no click, however soon it follows another. It's proved to be over in half a second.
-- Proved: when the page catches up after a gap, it moves the round on by no more than the sound's clock counted, or two seconds if that's more. Reading the clocks is only tested, and so is going on to a bowl that the choir has already begun.
-- Proved: every voice that the synthesizer is handed goes to a tone, however large the crowd. That each is then heard at her loudness is only tested, in crowds of up to 32.
-- Only tested: that the samples follow that loudness for her whole life, without a click or clipping, and that no ring jumps when one goes. The choir's breath between bowls is separate from the fade, and so is a voice's drift to one side.
+- Proved: a family member's usual loudness never rises, and she's only dropped once she's silent.
+- Proved: she never loses more than 1.5% of a full voice a second, apart from rounding, whoever is singled out. Unless she's singled out herself, she's at 1% or less for her last fourteen seconds. Both leave out the half second after you choose or switch, and are measured before a crowd's softening and the echo.
+- Proved: choosing or switching takes no more than half a second. That it's smooth, with no click, however soon it follows the last change, is only tested.
+- Proved: after a gap, such as your device's sleep, the time to make up is no more than the sound played for, or two seconds if that's more. The page may also skip ahead to a bowl that the choir has already begun, which is only tested.
+- Proved: the step that mixes the voices skips none that it's handed, however large the crowd. That it's handed them all, and that each is heard at her loudness, is only tested, in crowds of up to 32.
+- Only tested: that the samples follow a cook's loudness for her whole life, without a click or clipping, and that no ring jumps when one goes. The choir's breath between bowls is separate from the fade, and so is a voice's drift to one side.
 - Only tested: a large crowd softens so as not to clip, whatever you choose or switch, and even then no voice loses more than 3% of a full one in a second.
 - Only tested: the echo makes some notes louder than others, but leaves each with over half its strength, in either ear and at five sample rates.
 
 **How you listen never changes the family.**
-- Your choices are kept apart from the round, in a `Listening`, which can only read it. It's proved that choosing and switching never press or release the pour button for you.
-- Proved: once a change is over, a chosen cook, the others and the original have the strengths that are given above, and with nobody singled out each cook has her usual one. Your voice is never lowered in your turn. Only a member of the family whose life isn't over can be chosen, so neither you in your turn nor the original can.
+- The rules for choosing and switching can read the round, but can't change it. It's proved that the page sends no press, release or tuning when you choose or switch. That it changes the round in no other way is only tested.
+- Proved: once a change is over, a chosen cook, the others and the original have the strengths given in "Hearing one cook, and the original". With nobody singled out, each cook has her usual strength.
+- Proved: your voice is never lowered in your turn. You can only choose a member of the family whose life isn't over, which rules out the original, and you in your turn.
 - Only tested: that five minutes of choosing and switching leave the same cooks, recipes and list, that neither starts the music, and that the samples have those strengths, with the chosen cook in the middle.
 - Only tested: the line and its cents, the marks, the keyboard's focus, and that the pour button stays put.
 
 **However long the page was stuck, the choir never goes back to a bowl that it has finished.**
-- Proved: neither singing nor any round that it's given takes the choir to an earlier bowl. Given such a round, or none, it keeps its own.
-- Proved: after a gap of over two seconds, the round is owed all the time that the sound's clock counted. Each stride leaves less, and loses none. The last stride is only tested, if presses are waiting for it.
-- Only tested: that the round comes to just where the choir's is, with your presses and tuning in order, that the choir is left alone until then, and that the page goes on to the choir's bowl if its clocks missed one.
+- Proved: the choir never goes back to an earlier bowl. It takes the page's copy of the round, unless that's still in a bowl which the choir has finished.
+- Proved: after a gap of over two seconds, the window has to make up all the time that the sound played for. It does that in steps, each of which gets nearer and loses no time. If you've pressed anything meanwhile, the last step is only tested.
+- Only tested: that the window comes to just where the choir is, that your presses and tuning then count in order, that the choir is left alone until then, and that the page goes on to the choir's bowl if its clocks missed one.
 
 **What you pour is kept, and passed down.**
 - Proved: no press, release or wait changes a handful that you've poured. Letting go while you pour adds what has fallen, or a pinch if that's more. When your turn ends, you join the family with that bowl.
 - Proved: the next bowl starts as yours if you pressed after the last handful began and haven't let go. Otherwise a granddaughter sings it. The press that pours your seventh handful never counts.
-- Proved: the recipe that the round offers for a link is your latest full bowl, from the moment that it's full. Until you fill one, it's the link's recipe if that's in your list, and otherwise there's none.
+- Proved: the recipe that's offered for a link is your latest full bowl, from the moment that it's full. Until you fill one, it's the link's recipe if that's in your list, and otherwise there's none.
 - Only tested: that the button shows and copies it, at each stage of a bowl and long after your voice has faded.
 - Only tested: turning keys, fingers and bare clicks into presses, so that none counts twice, and the 250 g a second.
 
 **Tuning changes only the handful that you poured last.**
 - Proved: it never changes an earlier handful of yours, a full bowl or anyone else's, and starts neither a turn nor a handful. Between your own handfuls, the last one gains or loses just the grams that are asked for, within the limits of pouring. At any other time, nothing changes.
-- Proved: a change sets your wait back to zero, and a press that changes nothing leaves it running.
+- Proved: a change restarts the wait before you're helped, and a press that changes nothing doesn't.
 - Tuning changes the bowl itself, so what's proved above of your panes, your note, your link and your granddaughter holds of the tuned weights. That they reach "Your recipes" is only tested.
 - Only tested: turning keys and taps into grams, the volume slider, scrolling, the dimming, that the music isn't started or a pause ended, and that the pour button stays put.
 - Only tested: that the samples follow at once, without a click, and stop shivering when you reach Agnes's note.
@@ -111,7 +119,7 @@ Sound needs https or localhost. Anywhere else, the page says so and plays in sil
 
 ## Where the checks stop
 
-- The proofs cover calls that return, so they don't rule out a panic. Those about passing time are on `Round.tick`, which is one millisecond, and on `Round.advance`, which the page and the choir call. That's proved to be so many ticks and nothing else, assuming that each returns. The fade beside a chosen cook assumes that she has been born, which `Listening.choose` is proved to check. The claims about the cue rely on Stet's experimental model of a page.
+- The proofs cover calls that return, so they don't rule out a panic. Those about passing time are on `Round.tick`, which is one millisecond, and on `Round.advance`, which the page and the choir call. That's proved to be so many ticks and nothing else, assuming that each returns. The fade beside a chosen cook assumes that she has been born, which `Listening.choose` is proved to check. The claims about what the page does when you press something rely on Stet's experimental model of a page.
 - Counting milliseconds from the page's clock and from the samples is only tested. So are the controls, the captions, the recipe book, the list and the links.
 - A page test has no audio thread, so test/speaker.py plays the built page in Chromium, at 44.1 and 48 kHz, and listens at the destination. It checks your note and Agnes's, the pause, the volume, the unison after the echo, and that a stalled sound catches up with the window.
 - test/listening.py listens in the same way to a chosen cook, and to the original while the page is catching up. It also plays one draw of the family twice, with and without choosing.
