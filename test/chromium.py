@@ -19,14 +19,21 @@ class Tab:
         self.address = address
         self.unread = b""
         self.last_id = 0
-        self.session = {}
-        target = self.call("Target.createTarget", url="about:blank")
-        self.session = self.call("Target.attachToTarget", flatten=True, **target)
+        self.session = self.attach(self.call_browser("Target.createTarget", url="about:blank"))
         self.call("Page.enable")
 
+    def attach(self, target):
+        return self.call_browser("Target.attachToTarget", flatten=True, targetId=target["targetId"])
+
     def call(self, method, **params):
+        return self.call_in(self.session, method, **params)
+
+    def call_browser(self, method, **params):
+        return self.call_in({}, method, **params)
+
+    def call_in(self, session, method, **params):
         self.last_id += 1
-        request = {"id": self.last_id, "method": method, "params": params, **self.session}
+        request = {"id": self.last_id, "method": method, "params": params, **session}
         self.process.stdin.write(json.dumps(request).encode() + b"\0")
         self.process.stdin.flush()
         while (reply := self.next_message()).get("id") != self.last_id:
@@ -44,10 +51,9 @@ class Tab:
         message, self.unread = self.unread.split(b"\0", 1)
         return json.loads(message)
 
-    def evaluate(self, expression):
-        reply = self.call(
-            "Runtime.evaluate", expression=expression, returnByValue=True, awaitPromise=True
-        )
+    def evaluate(self, expression, session=None):
+        options = {"expression": expression, "returnByValue": True, "awaitPromise": True}
+        reply = self.call_in(session or self.session, "Runtime.evaluate", **options)
         if "exceptionDetails" in reply:
             raise RuntimeError(f"{expression}: {reply['result']}")
         return reply["result"].get("value")
@@ -63,15 +69,19 @@ class Tab:
     def key_up(self, key):
         self.call("Input.dispatchKeyEvent", type="keyUp", **key)
 
-    def press_in(self, selector, key):
+    def focus(self, selector):
         self.evaluate(f"document.querySelector({json.dumps(selector)}).focus()")
+
+    def press_in(self, selector, key):
+        self.focus(selector)
         self.key_down(key)
         self.key_up(key)
 
 
 def find_chromium():
+    # The headless shell comes last, since it can't load the extension in screen_reader.py.
     names = [os.environ.get("CHROME"), os.environ.get("CHROME_PATH")]
-    names += ["chrome-headless-shell", "chromium", "chromium-browser", "google-chrome"]
+    names += ["chromium", "chromium-browser", "google-chrome", "chrome-headless-shell"]
     for name in names:
         if name and shutil.which(name):
             return name
@@ -84,7 +94,7 @@ class QuietFiles(http.server.SimpleHTTPRequestHandler):
 
 
 @contextlib.contextmanager
-def open_tab(site):
+def open_tab(site, flags=()):
     files = functools.partial(QuietFiles, directory=site)
     server = http.server.ThreadingHTTPServer(("127.0.0.1", 0), files)
     threading.Thread(target=server.serve_forever, daemon=True).start()
@@ -99,6 +109,7 @@ def open_tab(site):
             "--autoplay-policy=document-user-activation-required",
             "--window-size=500,700",
             f"--user-data-dir={profile}",
+            *flags,
         ]
         if os.environ.get("STET_NO_BROWSER_SANDBOX") == "1":
             command.append("--no-sandbox")

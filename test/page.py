@@ -20,8 +20,8 @@ def script(name):
 
 
 @contextlib.contextmanager
-def opened(description, first_script):
-    with chromium.open_tab(os.environ["SITE"]) as tab:
+def opened(description, first_script, flags=()):
+    with chromium.open_tab(os.environ["SITE"], flags) as tab:
         tab.load(first_script)
         wait_until(f"the page opens, {description}", lambda: weight(tab) == 0)
         yield tab
@@ -48,6 +48,20 @@ def cooks(tab):
     """Their names, from the outermost ring in."""
     rows = "document.querySelectorAll('tbody tr:has(.handful)')"
     return tab.evaluate(f"[...{rows}].map(row => row.cells[0].textContent)")
+
+
+def your_handfuls(tab):
+    cells = "document.querySelector('tbody tr:has(.you)')?.querySelectorAll('.handful') ?? []"
+    return tab.evaluate(f"[...{cells}].map(cell => parseInt(cell.textContent))")
+
+
+def is_playing(tab):
+    return tab.evaluate(f"document.querySelector('{PLAY_BUTTON}').textContent") == "Pause"
+
+
+def let_pass(tab, milliseconds):
+    """Moves the clock of held_clock.js on, and waits for the page to show it."""
+    tab.evaluate(f"letPass({milliseconds})")
 
 
 def pour_the_largest_handful(tab):
