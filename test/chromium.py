@@ -10,6 +10,8 @@ import subprocess
 import tempfile
 import threading
 
+MOUSE_BUTTONS = {"left": 1, "right": 2, "middle": 4}
+
 
 class Tab:
     """Speaks the DevTools protocol, whose messages are JSON and end with a zero byte."""
@@ -19,6 +21,8 @@ class Tab:
         self.address = address
         self.unread = b""
         self.last_id = 0
+        self.pointer = {"x": 0, "y": 0}
+        self.buttons = 0
         self.session = self.attach(self.call_browser("Target.createTarget", url="about:blank"))
         self.call("Page.enable")
 
@@ -76,6 +80,37 @@ class Tab:
         self.focus(selector)
         self.key_down(key)
         self.key_up(key)
+
+    def point_at(self, selector):
+        self.pointer = self.evaluate(f"""{{
+          const element = document.querySelector({json.dumps(selector)});
+          element.scrollIntoView({{ block: "nearest" }});
+          const box = element.getBoundingClientRect();
+          ({{ x: box.x + box.width / 2, y: box.y + box.height / 2 }});
+        }}""")
+        held = [name for name, bit in MOUSE_BUTTONS.items() if self.buttons & bit]
+        self.send_mouse("mouseMoved", button=(held + ["none"])[0])
+
+    def mouse_down(self, button):
+        self.buttons |= MOUSE_BUTTONS[button]
+        self.send_mouse("mousePressed", button=button, clickCount=1)
+
+    def mouse_up(self, button):
+        self.buttons &= ~MOUSE_BUTTONS[button]
+        self.send_mouse("mouseReleased", button=button, clickCount=1)
+
+    def send_mouse(self, type, **more):
+        self.call("Input.dispatchMouseEvent", type=type, buttons=self.buttons, **self.pointer, **more)
+
+    def click(self, selector):
+        self.point_at(selector)
+        self.mouse_down("left")
+        self.mouse_up("left")
+
+    def touch(self, selector):
+        self.point_at(selector)
+        self.call("Input.dispatchTouchEvent", type="touchStart", touchPoints=[self.pointer])
+        self.call("Input.dispatchTouchEvent", type="touchEnd", touchPoints=[])
 
 
 def find_chromium():

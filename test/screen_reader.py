@@ -11,7 +11,7 @@ import sys
 import tempfile
 
 sys.dont_write_bytecode = True
-from page import SPACE, cooks, expect, is_playing, let_pass, opened, script, wait_until
+from page import SPACE, cooks, expect, is_playing, let_pass, opened, script, tap, wait_until
 from page import your_handfuls
 
 MANIFEST = {
@@ -116,6 +116,42 @@ def check_first_screen(tab, reader):
     expect("the next press pauses it", not is_playing(tab) and cooks(tab) == ["Agnes"])
 
 
-for check in [check_tuning, check_first_screen]:
+def check_every_button(tab, reader):
+    """It finds them on the page, so that one that's added later is checked too."""
+    tap(tab, 7)
+    let_pass(tab, 15_000)
+    pour_200_grams(tab)
+
+    # A recipe loads the page afresh, and your own name can't be chosen in your turn.
+    names = tab.evaluate("""{
+      window.buttons = [...document.querySelectorAll("button:not(#pour, .recipe, :has(.you))")];
+      buttons.map((button, place) => (button.dataset.place = place, nameOf(button)));
+    }""")
+    expect(f"it finds the buttons: {names}", len(names) >= 6)
+    for place, name in enumerate(names):
+        for hand in [tab.click, tab.touch]:
+            clicks = tab.evaluate("clicks")
+            hand(f"[data-place='{place}']")
+            wait_until(f"a {hand.__name__} reaches {name}", lambda: tab.evaluate("clicks") > clicks)
+            expect("and Space would pour", reader.focused() == "Hold to pour")
+
+            reader.press(tab.evaluate(f"nameOf(buttons[{place}])"))
+            is_kept = tab.evaluate(f"document.activeElement == buttons[{place}]")
+            expect(f"the interface's press leaves the focus on {name}", is_kept)
+
+    reader.press("Agnes")
+    for name in ["Hear everyone", tab.evaluate("nameOf(document.querySelector('#glass'))")]:
+        reader.press(name)
+        expect(f"{name} doesn't hand it to the pour button", reader.focused() != "Hold to pour")
+    expect("none of that poured", your_handfuls(tab) == [200])
+
+
+def check_pouring(tab, reader):
+    for _ in range(2):
+        reader.press("Hold to pour")
+    expect("each press of Hold to pour is a pinch", your_handfuls(tab) == [30, 30])
+
+
+for check in [check_tuning, check_first_screen, check_every_button, check_pouring]:
     with opened_with_reader() as (tab, reader):
         check(tab, reader)
