@@ -23,6 +23,8 @@ Sound needs https or localhost. Anywhere else, the page says so and plays in sil
 - **Listen** starts the round. It goes on in a hidden tab until you pause it, and waits while your device sleeps. If the page gets stuck, as behind a print dialog, the choir sings on and the window catches up. That takes about two seconds for each hour, and anything that you press meanwhile counts once it has.
 - **Hold Space,** or the button, to pour a handful of your own at 250 g a second. The choir holds its note until you've caught up, and then follows you. Your seventh handful is judged by feel, however long you hold.
 - **A bare click** on the button, as some voice controls send, takes hold, and the next lets go. That hold also ends when its handful does. One that begins in the unison waits for the next bowl, as a key does.
+- A quick click of the mouse on the button pours a pinch. So does a press through the browser's accessibility interface, which screen readers use, since it arrives as one of those. To pour more, hold Space or Enter.
+- After a click or a tap on another button, Space still pours. A press by key or through the accessibility interface leaves the focus on that button, and Space then presses it. A screen reader that works the real mouse counts as a click.
 - A handful is never less than a pinch of 30 g, so the flour stops in time to leave one for each that's still to come.
 - Nothing interrupts the closing unison. If you press afresh once the last handful has begun to fall, and hold on through the unison, you pour the next bowl. A key that's still down from your seventh handful starts no new bowl, and your granddaughter sings next.
 - If you neither pour nor tune for eight seconds, your bowl is finished for you in even handfuls. You can take over again.

@@ -17,6 +17,9 @@ var grips = Set<Grip>()
 // When a pointer was let go, until the click that follows.
 var pointer_left_at: F64? = none
 
+// Whether the click that's coming is from a mouse or a finger.
+var is_pressed_by_hand = false
+
 fn hold(grip: Grip) {
   drop_spent_click()
   if @grips.is_empty() {
@@ -189,17 +192,25 @@ view PourButton(is_inviting: Bool) {
   </button>
 }
 
-// After a click on anything else, Space goes back to pouring. The page stays where it's scrolled
-// to.
+// A screen reader's press imitates the mouse, but its `mousedown` has no click count.
+pub fn note_press(event: PointerEvent) { @is_pressed_by_hand = event.click_count > 0 }
+
+// After a click or a tap on anything else, Space goes back to pouring. The page stays where it's
+// scrolled to.
 pub fn return_to_pouring(event: PointerEvent) {
+  if @is_pressed_by_hand and event.click_count > 0 {
+    document.element("button#pour").focus(prevent_scroll: true)
+  }
+
+  @is_pressed_by_hand = false
   @pointer_left_at = none
-  if event.click_count > 0 { document.element("button#pour").focus(prevent_scroll: true) }
 }
 
 // Space presses this button for someone who reached it by Tab.
 pub view Button(children: view(), on.press, ...button) {
   <button
     on.keydown.space={event.stop_propagation()}
+    on.mousedown={note_press(event)}
     on.click={
       return_to_pouring(event)
       on.press()

@@ -165,6 +165,15 @@ test "the buttons take a mouse, a bare click or the keyboard, which keeps its pl
   expect rows(tab)[0] == "You 199 103 · · · · · 302" and tab.is_focused("A gram more")
 }
 
+test "Space pours after a click on a button, and presses one that you've tabbed to" {
+  tab = poured()
+  tab.click("A gram more")
+  pour(tab, [100])
+  expect rows(tab)[0] == "You 201 100 · · · · · 301"
+  for key in ["tab", "space"] { tab.press(key) }
+  expect rows(tab)[0] == "You 201 99 · · · · · 300" and tab.is_focused("A gram less")
+}
+
 fn dimmed(tab: BrowserTab) -> List<Bool> {
   ["A gram less", "A gram more"].map(label => tab.attribute(label, "aria-disabled") == "true")
 }

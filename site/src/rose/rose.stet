@@ -16,7 +16,12 @@ const most_pixels = 1600
 
 pub view RoseWindow() {
   // The rows of the book do the same for a keyboard or a screen reader.
-  <div class="rose" role="presentation" on.click={choose_ring(event)}>
+  <div
+    class="rose"
+    role="presentation"
+    on.mousedown={controls.note_press(event)}
+    on.click={choose_ring(event)}
+  >
     <canvas id="glow" width="200" height="200" aria-hidden="true"></canvas>
     <canvas id="glazing" hidden></canvas>
     <canvas
