@@ -88,8 +88,11 @@ class Tab:
           const box = element.getBoundingClientRect();
           ({{ x: box.x + box.width / 2, y: box.y + box.height / 2 }});
         }}""")
-        held = [name for name, bit in MOUSE_BUTTONS.items() if self.buttons & bit]
+        held = [button for button in MOUSE_BUTTONS if self.is_down(button)]
         self.send_mouse("mouseMoved", button=(held + ["none"])[0])
+
+    def is_down(self, button):
+        return self.buttons & MOUSE_BUTTONS[button] != 0
 
     def mouse_down(self, button):
         self.buttons |= MOUSE_BUTTONS[button]
