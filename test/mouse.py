@@ -1,5 +1,6 @@
 #!/usr/bin/env python3
 """Pours with a mouse that has three buttons. A page test's has only the left."""
+import random
 import sys
 
 sys.dont_write_bytecode = True
@@ -28,6 +29,34 @@ def check_alone(tab, button):
     expect(f"the {button} button alone pours nothing", not your_handfuls(tab) and not is_playing(tab))
 
 
+def check_drawn_steps(tab, draw):
+    """Flour falls from when the left button goes down on the pour button, until it comes up."""
+    tab.point_at("#pour")
+    is_over, is_pouring = True, False
+    steps, handfuls = [], []
+
+    # So few steps neither fill the bowl nor call the old hand.
+    while len(steps) < 30 and len(handfuls) < 6:
+        step = draw.choice(["left", "left", "right", "middle", "slide"])
+        steps.append(step)
+        if step == "slide":
+            is_over = not is_over
+            tab.point_at("#pour" if is_over else ".weight")
+        else:
+            press_or_let_go(tab, step)
+        if step == "left":
+            is_pouring = tab.is_down("left") and is_over
+            handfuls += [0] if is_pouring else []
+
+        let_pass(tab, 120)
+        if is_pouring:
+            handfuls[-1] += 30
+        if your_handfuls(tab) != handfuls:
+            break
+    shown = your_handfuls(tab)
+    expect(f"{' '.join(steps)} pours {handfuls}: {shown}", shown == handfuls)
+
+
 for other in ["right", "middle"]:
     for steps in [
         [("left", 400), (other, 400), ("left", 400), (other, 0)],
@@ -38,3 +67,7 @@ for other in ["right", "middle"]:
             check_200_grams(tab, steps)
     with opened("with its clock held", script("held_clock.js")) as tab:
         check_alone(tab, other)
+
+for seed in range(16):
+    with opened("with its clock held", script("held_clock.js")) as tab:
+        check_drawn_steps(tab, random.Random(seed))
