@@ -22,6 +22,7 @@ Sound needs https or localhost. Anywhere else, the page says so and plays in sil
 
 - **Listen** starts the round. It goes on in a hidden tab until you pause it, and waits while your device sleeps. If the page gets stuck, as behind a print dialog, the choir sings on and the window catches up. That takes about two seconds for each hour, and anything that you press meanwhile counts once it has.
 - **Hold Space,** or the button, to pour a handful of your own at 250 g a second. The choir holds its note until you've caught up, and then follows you. Your seventh handful is judged by feel, however long you hold.
+- By mouse, flour falls just while the left button is down, whatever the others do.
 - **A bare click** on the button, as some voice controls send, takes hold, and the next lets go. That hold also ends when its handful does. One that begins in the unison waits for the next bowl, as a key does.
 - A quick click of the mouse on the button pours a pinch. So does a press through the browser's accessibility interface, which screen readers use, since it arrives as one of those. To pour more, hold Space or Enter.
 - After a click or a tap on another button, Space still pours. A press by key or through the accessibility interface leaves the focus on that button, and Space then presses it. A screen reader that works the real mouse counts as a click.

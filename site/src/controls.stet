@@ -45,6 +45,21 @@ pub fn let_go(grip: Grip) {
   if performance.stage == :playing { speaker.wake() }
 }
 
+// While another of a mouse's buttons is down, the left one's press or release arrives as a move.
+fn follow_left_button(event: PointerEvent) {
+  mouse = browser.event_of(event.handle)?.as<MouseEvent>() else return
+  has_changed = event.button == 0
+  is_over = 0.0 <= event.x <= event.width and 0.0 <= event.y <= event.height
+  if mouse.buttons & 1 == 0 {
+    if has_changed { expect_click(event) }
+    let_go(:pointer(event.id))
+  } else if has_changed and is_over {
+    // The other button may have gone down elsewhere, and then the release could be missed.
+    document.element("button#pour").set_pointer_capture(event.id)
+    hold(:pointer(event.id))
+  }
+}
+
 // This hears the whole page, since a phone gives the button a click for a touch that's just beside
 // it.
 pub fn expect_click(event: PointerEvent) { @pointer_left_at = event.time_stamp }
@@ -181,8 +196,8 @@ view PourButton(is_inviting: Bool) {
     on.keyup={if event.key == " " { event.prevent_default() }}
     on.click={click(event)}
     on.pointerdown={if event.button == 0 { hold(:pointer(event.id)) }}
-    // With this, the button keeps a pointer that slides off it.
-    on.pointermove={}
+    // With this, the button also keeps a pointer that slides off it.
+    on.pointermove={follow_left_button(event)}
     on.pointerup={let_go(:pointer(event.id))}
     on.pointercancel={let_go(:pointer(event.id))}
     on.contextmenu={event.prevent_default()}
