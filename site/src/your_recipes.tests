@@ -145,6 +145,28 @@ test "with saving refused, you can still pour a bowl and copy its link" {
   expect tab.copied()?.ends_with("?recipe=101-30-30-30-30-30-949") == true
 }
 
+fn has_notice(tab: BrowserTab) -> Bool { tab.has_text(role(:status), "wouldn’t save") }
+
+test "once there's room, a bowl is saved with the one that couldn't be, and with another tab's" {
+  set_time_limit(120s)
+  (first, second) = (sparingly(opened()), sparingly(opened()))
+  for tab in [first, second] { tab.set_storage_full(true) }
+  fill(first, 31)
+  wait(1s)
+  expect listed(first) == [filled(31)] and has_notice(first)
+
+  for tab in [first, second] { tab.set_storage_full(false) }
+  fill(second, 32)
+  wait(10s)
+  fill(first, 33)
+  wait(1s)
+  for tab in [first, second] {
+    expect listed(tab) == [33, 32, 31].map(filled) and not has_notice(tab)
+    tab.reload()
+    expect listed(tab) == [33, 32, 31].map(filled)
+  }
+}
+
 test "choosing a recipe starts afresh with it, by mouse or keyboard, and leaves the list as it was" {
   set_time_limit(120s)
   tab = opened_with("30-195-195-195-195-195-195\n100-200-100-200-100-260-240")
