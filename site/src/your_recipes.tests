@@ -1,5 +1,6 @@
+import random
 import test_tabs { BrowserTab, css, open_blank_tab, role, wait }
-import ./helpers { listening, opened, pour, rows, sparingly }
+import ./helpers { listening, opened, pour, rows, skip, sparingly }
 
 with test_tabs
 
@@ -164,6 +165,35 @@ test "once there's room, a bowl is saved with the one that couldn't be, and with
     expect listed(tab) == [33, 32, 31].map(filled) and not has_notice(tab)
     tab.reload()
     expect listed(tab) == [33, 32, 31].map(filled)
+  }
+}
+
+// The bowls come in the order that they were filled.
+fn newest_ten(bowls: [Int]) -> List<Text> { bowls.reversed()[..min(bowls.size, 10)].map(filled) }
+
+fn as_stored(bowls: [Int]) -> Text { newest_ten(bowls).join("\n").replace(" ", "-") }
+
+test "whenever there's room, what's saved is the newest ten that this tab and another have filled" {
+  set_time_limit(240s)
+  var rng = random.new(each(0..3))
+  var bowls: List<Int> = [41, 42, 43, 44, 45, 46], stored = copy bowls
+  tab = opened_with(as_stored(stored))
+  for grams in 101..=112 {
+    bowls.push(grams)
+    if rng.below(2) == 0 {
+      stored.push(grams)
+      tab.store(:local, "recipes", as_stored(stored), is_heard: rng.below(2) == 0)
+      continue
+    }
+
+    has_room = rng.below(2) == 0
+    tab.set_storage_full(not has_room)
+    fill(tab, grams)
+    skip(tab, 10s)
+    tab.set_storage_full(false)
+    if has_room { stored = copy bowls }
+    expect tab.stored(:local, "recipes") == as_stored(stored)
+    expect listed(tab) == newest_ten(bowls) and has_notice(tab) == not has_room
   }
 }
 
