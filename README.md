@@ -31,7 +31,9 @@ Sound needs https or localhost. Anywhere else, the page says so and plays in sil
 - If you neither pour nor tune for eight seconds, your bowl is finished for you in even handfuls. You can take over again.
 - Your descendants then learn from you, and the gold studs on the rim keep your notes. **Copy a link to your recipe** starts a friend's family with the last bowl that you filled.
 - **Your recipes** lists the last ten different bowls that you filled, newest first, and is hidden while it's empty. A bowl goes in as soon as it's full, even if it was finished for you, and one that's already there moves to the top. Nobody else's goes in.
-- The browser keeps the list, and its tabs share it. If saving is refused, or what's saved is damaged, the page still plays. A damaged recipe is left out, and costs no other. A bowl that couldn't be saved is listed, with a notice, only until the page next loads, which choosing a recipe does too.
+- The browser keeps the list, and its tabs share it. If saving is refused, or what's saved is damaged, the page still plays. A damaged recipe is left out, and costs no other.
+- A bowl that couldn't be saved is listed with a notice, and is saved along with the next one that you fill in that tab. If there's only room for some, the newest are saved. Until then it's lost when the page loads again, which choosing a recipe does too.
+- A late bowl keeps its place in the order that you filled them, below any that other tabs have saved since. The list has no dates, so another tab's late bowls count from when they were saved, and filling the top bowl again in another tab may go unnoticed.
 - Choosing a recipe starts the page afresh with it, as its link does, and doesn't reorder the list. If a link's recipe is in your list, its first cook is "You" and the copy button offers it. Without a link, the page opens with Agnes.
 
 ### Tuning a handful
@@ -112,6 +114,8 @@ The window and the sound each follow their own copy of the round. The page keeps
 
 **A bowl that you've filled stays in your list until ten newer ones have pushed it out.**
 - Proved: the list has at most ten recipes, and no two are the same. Adding one puts it on top and keeps the others in order. Only the tenth can go, and only for one that wasn't there.
+- Proved: merging a tab's unsaved list with what's saved keeps every recipe that's new in the saved one, in its place. It drops one of the tab's own only from a full list, and makes none up.
+- Only tested: that late bowls come in the order that you filled them, and are saved with the next bowl, as far as there's room. test/full_storage.py fills the browser's real storage for that.
 - Only tested: that each of your bowls is added, and nobody else's, and that what's saved reads back gram for gram.
 - Only tested: sharing between tabs. A browser has no lock on its storage, so a tab looks again a quarter of a second after it saves, and puts its bowl back if another tab wrote over it.
 

@@ -34,6 +34,61 @@ pub fn Keepsakes.add(edit self, recipe: Recipe) {
   @recipes.insert(0, recipe)
 }
 
+pub fn Keepsakes.remove(edit self, recipe: Recipe) {
+  if @recipes.find(recipe) is some(place) { @recipes.remove(place) }
+}
+
+// This list, once the first `count` of another have been added, oldest first.
+fn Keepsakes.topped_with(self, other: Keepsakes, count: Int) -> Keepsakes {
+  require 0 <= count <= other.recipes.size
+  claim every place in 0..count { result.recipes.get(place) == other.recipes[place] }
+  claim every kept in @recipes { result.recipes.has(kept) or result.recipes.size == 10 }
+  claim every kept in result.recipes { @recipes.has(kept) or other.recipes[..count].has(kept) }
+
+  var topped = self, left = count
+  while left > 0 {
+    invariant 0 <= left <= count and topped.recipes.size >= count - left
+    invariant every place in 0..count - left {
+      topped.recipes[place] == other.recipes[left + place]
+    }
+
+    invariant every kept in @recipes { topped.recipes.has(kept) or topped.recipes.size == 10 }
+    invariant every kept in topped.recipes {
+      @recipes.has(kept) or other.recipes[..count].has(kept)
+    }
+
+    left -= 1
+    topped.add(other.recipes[left])
+  }
+
+  topped
+}
+
+// A list that a tab couldn't save, and the one that was saved at the time.
+pub data Unsaved { listed: Keepsakes, saved: Keepsakes }
+
+// What other tabs have saved since then is newer, so it goes on top.
+pub fn Unsaved.merged_with(self, saved_now: Keepsakes) -> Keepsakes {
+  // No bowl that another tab has saved meanwhile is lost, or even moved down.
+  claim every place, recipe in saved_now.recipes {
+    @saved.recipes.has(recipe) or result.recipes.get(place) == recipe
+  }
+
+  // One of this tab's only goes from a full list. Nothing else comes in.
+  claim every recipe in @listed.recipes { result.recipes.has(recipe) or result.recipes.size == 10 }
+  claim every recipe in result.recipes {
+    @listed.recipes.has(recipe) or saved_now.recipes.has(recipe)
+  }
+
+  // Those are the fewest that would have made the saved list what it is now.
+  var count = 0
+  while count < saved_now.recipes.size and @saved.topped_with(saved_now, count) != saved_now {
+    count += 1
+  }
+
+  @listed.topped_with(saved_now, count)
+}
+
 // Each recipe has a line, so that damage to one doesn't cost the others.
 pub fn Keepsakes.write(self) -> Text { @recipes.map(recipe => link.write(recipe)).join("\n") }
 

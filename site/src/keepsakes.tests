@@ -46,3 +46,29 @@ test "a damaged line is left out, and costs no other" {
   kept = read("30-195-195-195-195-195-195\n{damaged}\n1020-30-30-30-30-30-30")
   expect kept.first_handfuls() == [30, 1020]
 }
+
+fn filled_in_turn(bowls: [Grams]) -> Keepsakes {
+  var kept = Keepsakes()
+  for grams in bowls { kept.add(beginning_with(grams)) }
+  kept
+}
+
+test "late bowls go where they'd be if they had been saved at once" (
+  earlier: List<Grams>,
+  late: List<Grams>,
+  since: List<Grams>,
+) {
+  (saved, saved_now) = (filled_in_turn(earlier), filled_in_turn(earlier + since))
+  unsaved = Unsaved { listed: filled_in_turn(earlier + late), saved }
+
+  // A bowl that was filled again can't be noticed, if what's saved would be the same without that.
+  var unseen = since.size
+  while filled_in_turn(earlier + since[unseen..]) != saved_now { unseen -= 1 }
+  expect unsaved.merged_with(saved_now) == filled_in_turn(earlier + late + since[unseen..])
+}
+
+test "a bowl that another tab filled again is newer than a late one, even in tenth place" {
+  unsaved = Unsaved { listed: filled_in_turn([103, 104, 113]), saved: filled_in_turn([103, 104]) }
+  saved_now = filled_in_turn([103, 104, 103, 102, 109, 106, 110, 107, 101, 105, 108, 100])
+  expect unsaved.merged_with(saved_now) == saved_now
+}

@@ -3,6 +3,7 @@ import browser
 import ./bowl { Recipe }
 import ./controls { Button }
 import ./link
+import ./performance
 import ./rose/rings
 import ./saving
 
@@ -25,8 +26,12 @@ pub view YourRecipes() {
         </li>
       }
     </ol>
-    if saving.has_failed {
+    if saving.unsaved_recipes.any(recipe => recipe == performance.round.your_recipe()) {
       <p role="status">"This browser wouldn’t save your last bowl. Copy its link to keep it."</p>
+    } else if not saving.unsaved_recipes.is_empty() {
+      <p role="status">
+        "This browser wouldn’t save an earlier bowl. It will try again with your next."
+      </p>
     }
   </section>
 }

@@ -146,7 +146,7 @@ test "with saving refused, you can still pour a bowl and copy its link" {
   expect tab.copied()?.ends_with("?recipe=101-30-30-30-30-30-949") == true
 }
 
-fn has_notice(tab: BrowserTab) -> Bool { tab.has_text(role(:status), "wouldn’t save") }
+fn has_notice(tab: BrowserTab) -> Bool { tab.count(role(:status), showing: "wouldn’t save") > 0 }
 
 test "once there's room, a bowl is saved with the one that couldn't be, and with another tab's" {
   set_time_limit(120s)
@@ -166,6 +166,34 @@ test "once there's room, a bowl is saved with the one that couldn't be, and with
     tab.reload()
     expect listed(tab) == [33, 32, 31].map(filled)
   }
+}
+
+test "two tabs that both couldn't save each save their own later, and keep the other's" {
+  set_time_limit(120s)
+  tabs = [sparingly(opened()), sparingly(opened())]
+  for tab in tabs { tab.set_storage_full(true) }
+  for place, tab in tabs { fill(tab, 101 + place) }
+  wait(10s)
+  for tab in tabs { tab.set_storage_full(false) }
+  for place, tab in tabs { fill(tab, 103 + place) }
+  wait(1s)
+  for tab in tabs {
+    expect listed(tab) == [104, 103, 101, 102].map(filled) and not has_notice(tab)
+  }
+}
+
+test "a late bowl is saved again too, if another tab writes over it at that moment" {
+  set_time_limit(120s)
+  tab = sparingly(opened())
+  tab.set_storage_full(true)
+  fill(tab, 101)
+  skip(tab, 10s)
+  tab.set_storage_full(false)
+  fill(tab, 102)
+  tab.store(:local, "recipes", "100-200-100-200-100-260-240")
+  wait(1s)
+  tab.reload()
+  expect listed(tab) == [filled(102), careful, filled(101)]
 }
 
 // The bowls come in the order that they were filled.
