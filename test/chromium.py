@@ -16,9 +16,10 @@ MOUSE_BUTTONS = {"left": 1, "right": 2, "middle": 4}
 class Tab:
     """Speaks the DevTools protocol, whose messages are JSON and end with a zero byte."""
 
-    def __init__(self, process, address):
+    def __init__(self, process, server):
         self.process = process
-        self.address = address
+        self.server = server
+        self.address = f"http://127.0.0.1:{server.server_port}/"
         self.unread = b""
         self.last_id = 0
         self.pointer = {"x": 0, "y": 0}
@@ -127,6 +128,12 @@ def find_chromium():
 
 
 class QuietFiles(http.server.SimpleHTTPRequestHandler):
+    def do_GET(self):
+        if self.server.fault is None:
+            super().do_GET()
+        else:
+            self.server.fault(self)
+
     def log_message(self, *_):
         pass
 
@@ -135,6 +142,7 @@ class QuietFiles(http.server.SimpleHTTPRequestHandler):
 def open_tab(site, flags=()):
     files = functools.partial(QuietFiles, directory=site)
     server = http.server.ThreadingHTTPServer(("127.0.0.1", 0), files)
+    server.fault = None
     threading.Thread(target=server.serve_forever, daemon=True).start()
 
     with tempfile.TemporaryDirectory(ignore_cleanup_errors=True) as profile:
@@ -160,7 +168,7 @@ def open_tab(site, flags=()):
             start_new_session=True,
         )
         try:
-            yield Tab(process, f"http://127.0.0.1:{server.server_port}/")
+            yield Tab(process, server)
         finally:
             os.killpg(process.pid, signal.SIGKILL)
             process.wait()

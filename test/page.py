@@ -55,6 +55,10 @@ def your_handfuls(tab):
     return tab.evaluate(f"[...{cells}].map(cell => parseInt(cell.textContent))")
 
 
+def notices(tab):
+    return tab.evaluate("[...document.querySelectorAll('[role=alert]')].map(p => p.innerText).join()")
+
+
 def is_playing(tab):
     return tab.evaluate(f"document.querySelector('{PLAY_BUTTON}').textContent") == "Pause"
 

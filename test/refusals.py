@@ -3,7 +3,8 @@
 import sys
 
 sys.dont_write_bytecode = True
-from page import PLAY_BUTTON, SPACE, opened, pour_the_largest_handful, tap, wait_until, weight
+from page import PLAY_BUTTON, SPACE, notices, opened, pour_the_largest_handful, tap, wait_until
+from page import weight
 
 TAB = {"key": "Tab", "code": "Tab", "windowsVirtualKeyCode": 9}
 
@@ -16,10 +17,6 @@ Object.defineProperty(window, "localStorage", {
   get() { throw new DOMException("Access is denied.", "SecurityError"); },
 });
 """
-
-
-def notices(tab):
-    return tab.evaluate("[...document.querySelectorAll('[role=alert]')].map(p => p.innerText).join()")
 
 
 def check_silence(tab):
