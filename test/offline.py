@@ -3,14 +3,48 @@
 import sys
 
 sys.dont_write_bytecode = True
-from page import PLAY_BUTTON, SPACE, expect, let_pass, notices, opened, script, wait_until, weight
+from page import PLAY_BUTTON, SPACE, expect, let_pass, notices, opened, script, tap, wait_until
+from page import weight
 from speaker import listen
 
-FIRST_SCRIPT = script("microphone.js") + script("held_clock.js")
+LOAD_COUNTER = """{
+  window.loadsEnded = 0;
+  const addModule = Worklet.prototype.addModule;
+  Worklet.prototype.addModule = function (address) {
+    return addModule.call(this, address).finally(() => setTimeout(() => loadsEnded++));
+  };
+}"""
+
+FIRST_SCRIPT = script("microphone.js") + script("held_clock.js") + LOAD_COUNTER
 
 
 def drop_connection(request):
     request.close_connection = True
+
+
+def refuse(request):
+    request.send_error(503)
+
+
+def cut_short(request):
+    request.wfile.write(b"HTTP/1.0 200 OK\r\nContent-Type: text/javascript\r\n")
+    request.wfile.write(b"Content-Length: 9999\r\n\r\n// ")
+
+
+def listen_again(tab):
+    for _ in ["Pause", "Listen"]:
+        tab.press_in(PLAY_BUTTON, SPACE)
+
+
+def listen_after_a_rest(tab):
+    tab.press_in(PLAY_BUTTON, SPACE)
+    wait_until("the sound rests", lambda: tab.evaluate("microphone.context.state") == "suspended")
+    wait_for_notice(tab)
+    tab.press_in(PLAY_BUTTON, SPACE)
+
+
+def pour(tab):
+    tap(tab, 1)
 
 
 def wait_for_notice(tab):
@@ -29,18 +63,63 @@ def wait_for_note(tab, cents):
     expect("the notice has gone", not notices(tab))
 
 
-def check_listening_again(tab):
-    tab.server.fault = drop_connection
+def check_trying_again(tab, fault, try_again, failures):
+    tab.server.fault = fault
     tab.press_in(PLAY_BUTTON, SPACE)
     wait_for_notice(tab)
     let_pass(tab, 3200)
     expect("the window plays", weight(tab) == 316)
 
-    tab.server.fault = None
-    for _ in ["Pause", "Listen"]:
-        tab.press_in(PLAY_BUTTON, SPACE)
-    wait_for_note(tab, 316)
+    for failed in range(1, failures):
+        try_again(tab)
+        wait_until("it tries again", lambda: tab.evaluate("loadsEnded") > failed)
+        wait_for_notice(tab)
 
+    tab.server.fault = None
+    try_again(tab)
+
+    # That's Agnes's second note, or your own if you've poured.
+    wait_for_note(tab, weight(tab))
+
+
+def check_sticking(tab):
+    """The sound's clock mustn't go back, since the page relies on it after a gap."""
+    tab.server.fault = drop_connection
+    tab.press_in(PLAY_BUTTON, SPACE)
+    wait_for_notice(tab)
+    wait_until("its clock runs", lambda: tab.evaluate("microphone.context.currentTime") > 3)
+    tab.press_in(PLAY_BUTTON, SPACE)
+    tab.server.fault = None
+    tab.evaluate(f"""{{
+      document.querySelector("{PLAY_BUTTON}").click();
+      const now = performance.now;
+      performance.now = () => now() + 2500;
+    }}""")
+    let_pass(tab, 1)
+    let_pass(tab, 2100)
+    expect("a page that sticks as it tries again goes on playing", weight(tab) > 0 and not notices(tab))
+
+
+def check_having_no_sound(tab):
+    tab.press_in(PLAY_BUTTON, SPACE)
+    wait_until("it says so", lambda: "This browser can’t make the sound" in notices(tab))
+    listen_again(tab)
+    let_pass(tab, 3200)
+    expect("and plays in silence", weight(tab) == 316 and "plays in silence" in notices(tab))
+
+
+for fault, try_again, failures in [
+    (drop_connection, listen_again, 1),
+    (drop_connection, pour, 2),
+    (refuse, listen_after_a_rest, 1),
+    (cut_short, listen_again, 3),
+]:
+    with opened(f"for {fault.__name__} and {try_again.__name__}", FIRST_SCRIPT) as tab:
+        check_trying_again(tab, fault, try_again, failures)
 
 with opened("with a microphone", FIRST_SCRIPT) as tab:
-    check_listening_again(tab)
+    check_sticking(tab)
+
+for part in ["window.AudioContext", "BaseAudioContext.prototype.audioWorklet"]:
+    with opened(f"without {part}", f"{FIRST_SCRIPT} delete {part};") as tab:
+        check_having_no_sound(tab)
