@@ -12,6 +12,8 @@ It's written in Stet, whose pages are experimental. It has only been tried in Ch
 
 Sound needs https or localhost. Anywhere else, the page says so and plays in silence.
 
+The sound is loaded when the music first starts. If that fails, as when your connection is down, the window plays on and a notice says what to do. Each Listen or pour tries again, with no reload, and the sound then joins the window where it is.
+
 ## What the owner has decided
 
 - **Your recipes are kept,** in a list in the browser, so neither a reload nor a stray tap of Space loses one.

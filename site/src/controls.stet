@@ -168,6 +168,11 @@ view ShareButton(recipe: Recipe) {
 view Notices() {
   if speaker.is_unavailable {
     <p role="alert">"This browser can’t make the sound here, so the window plays in silence."</p>
+  } else if speaker.has_failed_to_load {
+    <p role="alert">
+      "The sound couldn’t be loaded. Check your connection, and then press "
+      if performance.stage == :playing { "Pause and Listen." } else { "Listen." }
+    </p>
   }
   if performance.is_link_broken and performance.stage == :waiting {
     <p role="alert">"The recipe in this link doesn’t add up, so here is Agnes’s instead."</p>

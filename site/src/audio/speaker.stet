@@ -6,9 +6,16 @@ import ./chapel
 import ./choir { Choir }
 
 pub var is_unavailable = false
+pub var has_failed_to_load = false
 pub var volume = 80
 
 var audio: AudioContext? = none
+
+// A context that has failed to load the choir never tries again. It still keeps time, until the
+// next takes over.
+var is_spent = false
+var played_by_spent = 0
+
 var output: GainNode? = none
 
 // A browser allows sound only in answer to a click or a key, so their handlers call this.
@@ -27,14 +34,26 @@ action resume() {
     return
   }
 
+  if @is_spent { retire_context() }
   context = @audio else AudioContext()
   @audio = context
   await context.resume() catch _ { @is_unavailable = true }
 }
 
+fn retire_context() {
+  @played_by_spent = milliseconds_played()
+  @is_spent = false
+  if @audio.take() is some(context) { close(context) }
+}
+
+action close(context: AudioContext) {
+  overlap if running
+
+  await context.close()
+}
+
 pub fn milliseconds_played() -> Int {
-  context = @audio else return 0
-  (1000.0 * context.current_time).to_int_clamped()
+  @played_by_spent + (1000.0 * (@audio?.current_time else 0.0)).to_int_clamped()
 }
 
 pub fn set_volume(percent: Int) {
@@ -56,7 +75,7 @@ task rest {
 }
 
 task sing {
-  run while @audio is not none
+  run while @audio is not none and not @is_spent
 
   context = @audio else return
   (opening, sample_rate) = (performance.round, context.sample_rate)
@@ -67,10 +86,17 @@ task sing {
     Choir.fill,
     channels: 2,
   ) else {
-    @is_unavailable = true
+    if context.supports("audioWorklet") {
+      @has_failed_to_load = true
+      @is_spent = true
+    } else {
+      @is_unavailable = true
+    }
+
     return
   }
 
+  @has_failed_to_load = false
   node = GainNode(context, gain: gain())
   chapel.surround(context, source).connect(node)
   node.connect(context.destination)
