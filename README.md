@@ -23,6 +23,7 @@ The sound is loaded when the music first starts. If that fails, as when your con
 ## Using it
 
 - **Listen** starts the round. It goes on in a hidden tab until you pause it, and waits while your device sleeps. If the page gets stuck, as behind a print dialog, the choir sings on and the window catches up. That takes about two seconds for each hour, and anything that you press meanwhile counts once it has.
+- If the browser resets its graphics, the window comes back by itself, even in a pause.
 - **Hold Space,** or the button, to pour a handful of your own at 250 g a second. The choir holds its note until you've caught up, and then follows you. Your seventh handful is judged by feel, however long you hold.
 - By mouse, flour falls just while the left button is down, whatever the others do.
 - **A bare click** on the button, as some voice controls send, takes hold, and the next lets go. That hold also ends when its handful does. One that begins in the unison waits for the next bowl, as a key does.

@@ -14,6 +14,9 @@ import ./shapes { Pen }
 
 const most_pixels = 1600
 
+// A browser that has reset its graphics gives each canvas back blank.
+var was_wiped = false
+
 pub view RoseWindow() {
   // The rows of the book do the same for a keyboard or a screen reader.
   <div
@@ -45,9 +48,20 @@ fn choose_ring(event: PointerEvent) {
 fn animate(canvas: HTMLCanvasElement) {
   pen = canvas.get_context("2d") else return
   wall = document.element("canvas#glow").get_context("2d") else return
-  var glazing = Glazing(document.element("canvas#glazing").get_context("2d") else return)
+  picture = document.element("canvas#glazing").get_context("2d") else return
+  for each_pen in [pen, wall, picture] {
+    each_pen.canvas.on_contextrestored(_ => @was_wiped = true)
+  }
+
+  var glazing = Glazing(picture)
   var painted_cue: Int? = none
   loop {
+    if @was_wiped {
+      @was_wiped = false
+      glazing = Glazing(picture)
+      painted_cue = none
+    }
+
     pixels = (F64(canvas.client_width) * window.device_pixel_ratio).to_int_clamped(1, most_pixels)
     was_resized = shapes.resize(pen, pixels)
     if was_resized or performance.stage == :playing or painted_cue != performance.cue {
