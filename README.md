@@ -58,6 +58,18 @@ The sound is loaded when the music first starts. If that fails, as when your con
 - A large crowd softens just as much whoever is singled out. It softens a little more for the original.
 - The bowl in the middle and the carved weights are always the youngest cook's. The weights are never smaller than 11 px.
 
+### Limits that you may meet
+
+- A turn lasts for as long as you keep tuning, so you can outlast everyone that you were tuning to.
+- The volume slider keeps the arrows until the focus leaves it, even after you've poured with Space.
+- Shift and Space pours, even with the focus on another button.
+- A click that slips off a button leaves the focus there, so Space then presses it and doesn't pour.
+- On a stuck page, a hold may only give a pinch, and tuning is lost if the old hand has taken over by the time that it counts.
+- On a phone, if the first thing that you touch is "Hold to pour", that handful falls in silence.
+- Choosing a recipe puts the volume back to 80.
+- If you turn the volume to 0 in a long pause, Listen lets out about a tenth of a second of sound.
+- High-contrast colors can hide the chosen cook's name, and whether the original is on.
+
 ## The rules it keeps
 
 The window and the sound each follow their own copy of the round. The page keeps one, and hands it to the choir, which makes the sound.
@@ -101,6 +113,10 @@ The window and the sound each follow their own copy of the round. The page keeps
 - Proved: after a gap of over two seconds, the window has to make up all the time that the sound played for. It does that in steps, each of which gets nearer and loses no time. If you've pressed anything meanwhile, the last step is only tested.
 - Only tested: that the window comes to just where the choir is, that your presses and tuning then count in order, that the choir is left alone until then, and that the page goes on to the choir's bowl if its clocks missed one.
 
+**Flour falls only when you ask for it, until the old hand takes over.**
+- Only tested: that by mouse it falls just while the left button is down, in drawn runs of three buttons, on and off "Hold to pour".
+- Only tested: that a press through the accessibility interface leaves the focus on its button, so that the next doesn't pour. The page knows such a press by how Chromium imitates the mouse, and another browser's may count as a click.
+
 **What you pour is kept, and passed down.**
 - Proved: no press, release or wait changes a handful that you've poured. Letting go while you pour adds what has fallen, or a pinch if that's more. When your turn ends, you join the family with that bowl.
 - Proved: the next bowl starts as yours if you pressed after the last handful began and haven't let go. Otherwise a granddaughter sings it. The press that pours your seventh handful never counts.
@@ -115,7 +131,7 @@ The window and the sound each follow their own copy of the round. The page keeps
 - Only tested: turning keys and taps into grams, the volume slider, scrolling, the dimming, that the music isn't started or a pause ended, and that the pour button stays put.
 - Only tested: that the samples follow at once, without a click, and stop shivering when you reach Agnes's note.
 
-**A bowl that you've filled stays in your list until ten newer ones have pushed it out.**
+**A bowl that you fill is saved whenever the browser has room for it, and stays until ten newer ones have pushed it out.**
 - Proved: the list has at most ten recipes, and no two are the same. Adding one puts it on top and keeps the others in order. Only the tenth can go, and only for one that wasn't there.
 - Proved: merging a tab's unsaved list with what's saved keeps every recipe that's new in the saved one, in its place. It drops one of the tab's own only from a full list, and makes none up.
 - Only tested: that late bowls come in the order that you filled them, and are saved with the next bowl, as far as there's room. test/full_storage.py fills the browser's real storage for that.
@@ -134,6 +150,8 @@ The window and the sound each follow their own copy of the round. The page keeps
 - A page test has no audio thread, so test/speaker.py plays the built page in Chromium, at 44.1 and 48 kHz, and listens at the destination. It checks your note and Agnes's, the pause, the volume, the unison after the echo, and that a stalled sound catches up with the window.
 - test/listening.py listens in the same way to a chosen cook, and to the original while the page is catching up. It also plays one draw of the family twice, with and without choosing.
 - test/tuning.py listens to a note that you've tuned, in a pause too. It also checks when the arrows scroll, and tunes while the page is catching up.
+- test/screen_reader.py presses the buttons through Chromium's accessibility interface, which takes an extension, and so the whole browser and not its headless shell. test/mouse.py pours with three buttons.
+- test/offline.py keeps the sound from loading, and listens for it afterwards. test/graphics_reset.py crashes Chromium's graphics process, and compares the window before and after.
 - The other scripts in test/ check the echo, the weights that are carved in the frame and their size, a browser that refuses sound, the clipboard and storage, the scrollbar, and a page that's stuck or paused. Sleep and long gaps are imitated by moving the clocks. Sleep hasn't been tried on a real laptop, nor a bare click from a real voice control, nor a real screen reader.
 - slow/stuck.py sticks the page for two real minutes, and listens for the unison. `stet test` doesn't run it, so run `stet build && SITE=site/tmp/site slow/stuck.py`.
 - Nothing checks the decoration. The timbre, the hiss and the echo haven't been judged by ear.
