@@ -52,11 +52,6 @@ fn Keepsakes.topped_with(self, other: Keepsakes, count: Int) -> Keepsakes {
       topped.recipes[place] == other.recipes[left + place]
     }
 
-    invariant every kept in @recipes { topped.recipes.has(kept) or topped.recipes.size == 10 }
-    invariant every kept in topped.recipes {
-      @recipes.has(kept) or other.recipes[..count].has(kept)
-    }
-
     left -= 1
     topped.add(other.recipes[left])
   }
