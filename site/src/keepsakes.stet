@@ -75,7 +75,7 @@ pub fn Unsaved.merged_with(self, saved_now: Keepsakes) -> Keepsakes {
     @listed.recipes.has(recipe) or saved_now.recipes.has(recipe)
   }
 
-  // Those are the fewest that would have made the saved list what it is now.
+  // Other tabs added the fewest recipes that would have made the saved list what it is now.
   var count = 0
   while count < saved_now.recipes.size and @saved.topped_with(saved_now, count) != saved_now {
     count += 1
