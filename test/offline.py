@@ -82,6 +82,15 @@ def check_trying_again(tab, fault, try_again, failures):
     wait_for_note(tab, weight(tab))
 
 
+def check_advice(tab):
+    tab.server.fault = drop_connection
+    tab.press_in(PLAY_BUTTON, SPACE)
+    wait_for_notice(tab)
+    expect("it says to pause first", notices(tab).endswith("and then press Pause and Listen."))
+    tab.press_in(PLAY_BUTTON, SPACE)
+    expect("in a pause, it only says to listen", notices(tab).endswith("and then press Listen."))
+
+
 def check_sticking(tab):
     """The sound's clock mustn't go back, since the page relies on it after a gap."""
     tab.server.fault = drop_connection
@@ -117,8 +126,9 @@ for fault, try_again, failures in [
     with opened(f"for {fault.__name__} and {try_again.__name__}", FIRST_SCRIPT) as tab:
         check_trying_again(tab, fault, try_again, failures)
 
-with opened("with a microphone", FIRST_SCRIPT) as tab:
-    check_sticking(tab)
+for check in [check_advice, check_sticking]:
+    with opened("with a microphone", FIRST_SCRIPT) as tab:
+        check(tab)
 
 for part in ["window.AudioContext", "BaseAudioContext.prototype.audioWorklet"]:
     with opened(f"without {part}", f"{FIRST_SCRIPT} delete {part};") as tab:

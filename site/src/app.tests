@@ -1,5 +1,5 @@
 import test_tabs { BrowserTab, css, wait }
-import ./helpers { listening, opened, pour }
+import ./helpers { listening, opened, pour, rows }
 
 with test_tabs
 
@@ -66,6 +66,35 @@ test "a bowl that you walk away from is finished for you" {
   expect words(tab).starts_with("An old hand")
   wait(8s)
   expect words(tab) == "You make up the missing 150 grams, and 2 voices land on one pure note."
+}
+
+fn is_announced(tab: BrowserTab) -> Bool {
+  match tab.attribute(css(".caption"), "aria-live") {
+    some("polite") => true
+    some("off") => false
+    else => panic("the caption is either polite or off")
+  }
+}
+
+test "seven quick taps wait for the others, and only your turn's captions are announced" {
+  set_time_limit(120s)
+  tab = opened()
+  expect not is_announced(tab)
+  for _ in 0..7 { tab.press("space") }
+  expect rows(tab)[0] == "You 30 30 30 30 30 30 1020 1200"
+  expect title(tab) == "Your last handful is ready" and is_announced(tab)
+  expect words(tab) == "It will fall when the others have caught up."
+  wait(12s)
+  expect title(tab) == "Maud, your granddaughter" and not is_announced(tab)
+}
+
+test "a friend who opens your link hears the recipe called her friend's" {
+  set_time_limit(120s)
+  tab = opened("/?recipe=100-200-100-200-100-260-240")
+  tab.click("Listen")
+  wait(15s)
+  expect title(tab) == "Ottilie, your friend’s granddaughter"
+  expect words(tab).contains("swears that this is your friend’s recipe")
 }
 
 test "the page fits a phone, with the window and the button on screen together" {

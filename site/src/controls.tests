@@ -66,6 +66,33 @@ test "a key and a pointer together pour one handful" {
   expect weight(tab) == "200 g"
 }
 
+test "two fingers pour one handful, from the first going down until the last is lifted" {
+  set_time_limit(120s)
+  tab = opened()
+  tab.finger_down("Hold to pour", 30, 20, finger: 1)
+  wait(400ms)
+  tab.finger_down("Hold to pour", 60, 20, finger: 2)
+  wait(400ms)
+  tab.finger_up(finger: 1)
+  wait(400ms)
+  tab.finger_up(finger: 2)
+  wait(1s)
+  expect rows(tab)[0] == "You 300 · · · · · · 300"
+}
+
+test "a pause stops the flour, letting go doesn't end the pause, and the next handful does" {
+  set_time_limit(120s)
+  tab = listening()
+  tab.key_down("space")
+  wait(400ms)
+  tab.click("Pause")
+  wait(2s)
+  tab.key_up("space")
+  expect rows(tab)[0] == "You 100 · · · · · · 100" and tab.is_visible("Listen")
+  pour(tab, [200])
+  expect rows(tab)[0] == "You 100 200 · · · · · 300" and tab.is_visible("Pause")
+}
+
 test "leaving the tab lets go of the key" {
   set_time_limit(120s)
   tab = listening()

@@ -180,3 +180,29 @@ test "in a large crowd, the focus stays with a cook who's scrolled out of sight,
   expect tab.is_focused("Rosa") and chosen_rows(tab) == ["Rosa"]
   expect rows(tab).last()?.starts_with("The original") == true
 }
+
+fn has_original_row(tab: BrowserTab) -> Bool {
+  rows(tab).any(row => row.starts_with("The original"))
+}
+
+test "the original's row takes half a second to go while the music plays, and no time in a pause" {
+  set_time_limit(120s)
+  tab = opened()
+  tab.click("Sing the original")
+  tab.click("Listen")
+  wait(2s)
+  tab.click("Sing the original")
+  wait(250ms)
+  expect has_original_row(tab) and not is_original_on(tab)
+
+  // That's the rest of the half second, and then a frame.
+  wait(250ms + 250ms)
+  expect not has_original_row(tab)
+
+  tab.click("Sing the original")
+  wait(1s)
+  tab.click("Pause")
+  expect has_original_row(tab)
+  tab.click("Sing the original")
+  expect not has_original_row(tab)
+}

@@ -23,6 +23,17 @@ test "the link to your recipe starts a friend's family with it" {
   expect friend.count(role(:alert)) == 0
 }
 
+test "the button says that it has copied the link, and then offers it again" {
+  set_time_limit(120s)
+  tab = opened()
+  for _ in 0..7 { tab.press("space") }
+  tab.click("Copy a link to your recipe")
+  wait(2s)
+  expect tab.texts(css(".share")) == ["Link copied"]
+  wait(2s)
+  expect tab.texts(css(".share")) == ["Copy a link to your recipe"]
+}
+
 test "the link is to your new bowl as soon as it's full, even if you pause there" {
   set_time_limit(120s)
   tab = listening()
@@ -87,4 +98,13 @@ test "a broken link says so, and falls back on Agnes" {
   tab = opened("/?recipe=100-200-100")
   expect tab.has_text(role(:alert), "doesn’t add up")
   expect rows(tab) == ["Agnes 204 112 182 204 182 134 182 1200"]
+}
+
+test "a broken link's notice goes at Listen, and doesn't come back in a pause" {
+  tab = opened("/?recipe=100-200-100")
+  expect tab.has_text(role(:alert), "doesn’t add up")
+  tab.click("Listen")
+  expect tab.count(role(:alert), showing: "doesn’t add up") == 0
+  tab.click("Pause")
+  expect tab.count(role(:alert), showing: "doesn’t add up") == 0
 }
