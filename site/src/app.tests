@@ -1,15 +1,11 @@
 import test_tabs { BrowserTab, css, wait }
-import ./helpers { listening, opened, pour, rows }
+import ./helpers { opened, playing, pour, press, rows, title, weight, words }
 
 with test_tabs
 
-fn title(tab: BrowserTab) -> Text { tab.texts(css(".caption h2"))[0] }
-
-fn words(tab: BrowserTab) -> Text { tab.texts(css(".caption p"))[0] }
-
 test "the caption follows the recipe from Agnes to her granddaughter" {
   set_time_limit(120s)
-  tab = listening()
+  tab = playing()
   expect title(tab) == "Agnes never owned a scale"
   wait(12s)
   expect words(tab) == "Agnes makes up the missing 182 grams, and the bowl is full."
@@ -19,32 +15,32 @@ test "the caption follows the recipe from Agnes to her granddaughter" {
 
 test "you pour a bowl, and your granddaughter inherits it" {
   set_time_limit(120s)
-  tab = listening()
+  tab = playing()
   pour(tab, [100, 200])
   expect title(tab) == "Your handful 3 of 7"
   pour(tab, [100, 200, 100, 250])
   expect words(tab).starts_with("Press once more.")
   pour(tab, [10])
   expect words(tab) == "You make up the missing 250 grams, and 2 voices land on one pure note."
-  expect tab.texts(css(".weight")) == ["1200 g"]
+  expect weight(tab) == "1200 g"
   wait(3s)
   expect title(tab) == "Maud, your granddaughter"
 }
 
 test "holding during the unison makes you next" {
   set_time_limit(120s)
-  tab = listening()
+  tab = playing()
   wait(12s)
   tab.key_down("space")
   expect title(tab) == "You’re next"
   wait(2.4s)
   tab.key_up("space")
-  expect title(tab) == "Your handful 2 of 7" and tab.texts(css(".weight")) == ["100 g"]
+  expect title(tab) == "Your handful 2 of 7" and weight(tab) == "100 g"
 }
 
 test "your granddaughter sings next if the key is still down from your seventh handful" {
   set_time_limit(120s)
-  tab = listening()
+  tab = playing()
   pour(tab, [100, 200, 100, 200, 100, 250])
   tab.key_down("space")
   wait(2s)
@@ -60,7 +56,7 @@ test "your granddaughter sings next if the key is still down from your seventh h
 
 test "a bowl that you walk away from is finished for you" {
   set_time_limit(120s)
-  tab = listening()
+  tab = playing()
   pour(tab, [300])
   wait(7s)
   expect words(tab).starts_with("An old hand")
@@ -80,7 +76,7 @@ test "seven quick taps wait for the others, and only your turn's captions are an
   set_time_limit(120s)
   tab = opened()
   expect not is_announced(tab)
-  for _ in 0..7 { tab.press("space") }
+  press(tab, "space", 7)
   expect rows(tab)[0] == "You 30 30 30 30 30 30 1020 1200"
   expect title(tab) == "Your last handful is ready" and is_announced(tab)
   expect words(tab) == "It will fall when the others have caught up."
@@ -108,7 +104,7 @@ test "the page fits a phone, with the window and the button on screen together" 
 
 test "the button stays under your finger as the caption changes" {
   set_time_limit(120s)
-  tab = listening()
+  tab = playing()
   tab.resize(each(320, 1280), 700)
   top = tab.bounding_box("Hold to pour").y
   for _ in 0..3 {

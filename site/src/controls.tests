@@ -1,18 +1,18 @@
 import test_tabs { BrowserTab, css, wait }
-import ./helpers { bare_click, listening, opened, pour, rows, sparingly, weight }
+import ./helpers { bare_click, opened, playing, pour, rows, sparingly, weight }
 
 with test_tabs
 
 test "holding Space pours, from the first screen or after a click on Listen" {
   set_time_limit(120s)
-  tab = if each(true, false) { opened() } else { listening() }
+  tab = if each(true, false) { opened() } else { playing() }
   pour(tab, [100, 250])
   expect weight(tab) == "350 g" and tab.is_visible("Pause")
 }
 
 test "a key that repeats doesn't start another handful" {
   set_time_limit(120s)
-  tab = listening()
+  tab = playing()
   tab.key_down("space")
   wait(5s)
   tab.key_repeat("space")
@@ -22,7 +22,7 @@ test "a key that repeats doesn't start another handful" {
 
 test "Enter holds the button too" {
   set_time_limit(120s)
-  tab = listening()
+  tab = playing()
   tab.key_down("enter")
   wait(600ms)
   tab.key_up("enter")
@@ -32,7 +32,7 @@ test "Enter holds the button too" {
 
 test "a pointer that slides off the button pours until it's let go" {
   set_time_limit(120s)
-  tab = listening()
+  tab = playing()
   tab.hover("Hold to pour")
   tab.pointer_down()
   tab.point_at(css("h1"), 5, 5)
@@ -44,7 +44,7 @@ test "a pointer that slides off the button pours until it's let go" {
 
 test "a touch that's interrupted stops pouring" {
   set_time_limit(120s)
-  tab = listening()
+  tab = playing()
   tab.finger_down("Hold to pour", 30, 20)
   wait(1s)
   tab.cancel_touch()
@@ -54,7 +54,7 @@ test "a touch that's interrupted stops pouring" {
 
 test "a key and a pointer together pour one handful" {
   set_time_limit(120s)
-  tab = listening()
+  tab = playing()
   tab.hover("Hold to pour")
   tab.pointer_down()
   wait(400ms)
@@ -82,7 +82,7 @@ test "two fingers pour one handful, from the first going down until the last is 
 
 test "a pause stops the flour, letting go doesn't end the pause, and the next handful does" {
   set_time_limit(120s)
-  tab = listening()
+  tab = playing()
   tab.key_down("space")
   wait(400ms)
   tab.click("Pause")
@@ -95,7 +95,7 @@ test "a pause stops the flour, letting go doesn't end the pause, and the next ha
 
 test "leaving the tab lets go of the key" {
   set_time_limit(120s)
-  tab = listening()
+  tab = playing()
   tab.key_down("space")
   wait(400ms)
   tab.hide()
@@ -108,7 +108,7 @@ test "leaving the tab lets go of the key" {
 
 test "Space presses Pause for someone who has tabbed to it" {
   set_time_limit(120s)
-  tab = listening()
+  tab = playing()
   wait(2.5s)
   tab.press_in("Pause", "space")
   wait(5s)
@@ -117,7 +117,7 @@ test "Space presses Pause for someone who has tabbed to it" {
 
 test "a bare click takes hold, and the next lets go" {
   set_time_limit(120s)
-  tab = if each(true, false) { opened() } else { listening() }
+  tab = if each(true, false) { opened() } else { playing() }
 
   // The detail is the click's count. Without one, the test's is 1.
   detail: Str? = each(none, "0")
@@ -173,7 +173,7 @@ fn Hand.let_go(self, tab: BrowserTab) {
 
 test "every way of holding pours just what it held for, straight after any other" {
   set_time_limit(120s)
-  tab = sparingly(listening())
+  tab = sparingly(playing())
 
   // The strides from hand to hand are 0 to 4, so the five runs try every pair, in both orders.
   var hand = each(0..5)
@@ -190,7 +190,7 @@ test "every way of holding pours just what it held for, straight after any other
 
 test "every way of holding starts a handful, once a bare click's has ended" {
   set_time_limit(120s)
-  tab = sparingly(listening())
+  tab = sparingly(playing())
   hand = each(Hand.all)
   bare_click(tab)
 

@@ -1,3 +1,4 @@
+// What the page tests share: ways to open the page, to work it, and to read it back.
 import test_tabs { BrowserTab, css, open_tab, wait }
 
 pub fn opened(address: Str = "/") -> BrowserTab {
@@ -6,7 +7,8 @@ pub fn opened(address: Str = "/") -> BrowserTab {
   tab
 }
 
-pub fn listening() -> BrowserTab {
+// The page, just after a click on Listen.
+pub fn playing() -> BrowserTab {
   tab = opened()
   tab.click("Listen")
   tab
@@ -29,19 +31,12 @@ pub fn pour(tab: BrowserTab, weights: [Int]) {
   }
 }
 
-// What the bowl in the middle says.
-pub fn weight(tab: BrowserTab) -> Text { tab.texts(css(".weight"))[0] }
-
-// The lines of the recipe book.
-pub fn rows(tab: BrowserTab) -> List<Text> { tab.texts(css("tbody tr:has(.handful)")) }
+pub fn press(tab: BrowserTab, key: Str, times: Int) {
+  for _ in 0..times { tab.press(key) }
+}
 
 // A click with no key or pointer behind it, as some voice controls send.
 pub fn bare_click(tab: BrowserTab, target: Str = "Hold to pour") { tab.fire_event(target, "click") }
-
-pub fn row_of(name: Str) -> Text { css("tbody tr", showing: name) }
-
-// The names in the rows that are marked.
-pub fn chosen_rows(tab: BrowserTab) -> List<Text> { tab.texts(css("tbody [aria-pressed=true]")) }
 
 // Lets time pass unseen, apart from its last second.
 pub fn skip(tab: BrowserTab, time: Duration) {
@@ -50,3 +45,27 @@ pub fn skip(tab: BrowserTab, time: Duration) {
   tab.show()
   wait(1s)
 }
+
+fn only_text(tab: BrowserTab, selector: Str) -> Text {
+  [text] = tab.texts(css(selector)) else panic("the page has just one {selector}")
+  text
+}
+
+// What the bowl in the middle says.
+pub fn weight(tab: BrowserTab) -> Text { only_text(tab, ".weight") }
+
+// The caption's two parts.
+pub fn title(tab: BrowserTab) -> Text { only_text(tab, ".caption h2") }
+
+pub fn words(tab: BrowserTab) -> Text { only_text(tab, ".caption p") }
+
+// The lines of the recipe book.
+pub fn rows(tab: BrowserTab) -> List<Text> { tab.texts(css("tbody tr:has(.handful)")) }
+
+pub fn row_of(name: Str) -> Text { css("tbody tr", showing: name) }
+
+// The names in the rows that are marked.
+pub fn chosen_rows(tab: BrowserTab) -> List<Text> { tab.texts(css("tbody [aria-pressed=true]")) }
+
+// The lines of "Your recipes".
+pub fn listed(tab: BrowserTab) -> List<Text> { tab.texts(css("ol li")) }

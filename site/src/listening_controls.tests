@@ -1,5 +1,8 @@
 import test_tabs { BrowserTab, css, role, wait }
-import ./helpers { bare_click, chosen_rows, listening, opened, pour, row_of, rows, skip, sparingly }
+import ./helpers {
+  bare_click, chosen_rows, listed, opened, playing, pour, press, row_of, rows, skip, sparingly,
+  weight, words,
+}
 
 with test_tabs
 
@@ -20,7 +23,7 @@ fn expect_nobody(tab: BrowserTab) {
 
 test "a row singles out its cook, until Escape, the button or the same row ends it" {
   set_time_limit(120s)
-  tab = sparingly(listening())
+  tab = sparingly(playing())
   skip(tab, 43s)
   expect_nobody(tab)
   for ending in ["escape", "button", "row"] {
@@ -42,7 +45,7 @@ test "a cook who's chosen before Listen stays so, in a hidden tab too, until her
   tab = sparingly(opened())
   tab.click("Agnes")
   wait(3s)
-  expect tab.is_visible("Listen") and tab.texts(css(".weight")) == ["0 g"]
+  expect tab.is_visible("Listen") and weight(tab) == "0 g"
   tab.click("Listen")
   skip(tab, 138s)
   expect chosen_rows(tab) == ["Agnes"]
@@ -69,7 +72,7 @@ test "the line measures a cook from the studs, once they've moved to your bowl" 
 
 test "after a click on a row, Space still pours, and your own row can't be chosen" {
   set_time_limit(120s)
-  tab = sparingly(listening())
+  tab = sparingly(playing())
   skip(tab, 15s)
   tab.click(each("Agnes", row_of("Agnes")))
   wait(1s)
@@ -81,7 +84,7 @@ test "after a click on a row, Space still pours, and your own row can't be chose
 
 test "the keyboard chooses a cook without pouring, and its focus follows her down the book" {
   set_time_limit(120s)
-  tab = sparingly(listening())
+  tab = sparingly(playing())
   skip(tab, 15s)
   tab.press_in("Ottilie", "space")
   expect chosen_rows(tab) == ["Ottilie"] and rows(tab).size == 2
@@ -113,7 +116,7 @@ test "bare clicks work them too, without starting the music, and a reload forget
 
 test "choosing moves neither the pour button nor the rows, even far down a phone's page" {
   set_time_limit(120s)
-  tab = sparingly(listening())
+  tab = sparingly(playing())
   skip(tab, 130s)
   tab.click("Pause")
   (width, height) = each((320, 480), (390, 664), (820, 390), (1280, 800))
@@ -143,7 +146,7 @@ test "the original has the last row and counts in the unison, but is no cook" {
   expect_nobody(tab)
 
   skip(tab, 9s)
-  expect tab.has_text(css(".caption"), "and 11 voices land on one pure note")
+  expect words(tab).contains("and 11 voices land on one pure note")
   expect not tab.is_visible("Your recipes") and tab.stored_keys(:local).is_empty()
   tab.press_in("Sing the original", "space")
   wait(2s)
@@ -155,13 +158,12 @@ test "the original takes up your bowl in the next, and the bowl in the middle st
   tab = sparingly(opened())
   tab.click("Sing the original")
   pour(tab, [100, 200, 100, 200, 100, 260])
-  expect tab.texts(css(".weight")) == ["960 g"]
+  expect weight(tab) == "960 g"
   pour(tab, [10])
   expect rows(tab)[2] == "The original 204 112 182 204 182 134 182 1200"
   wait(4s)
   expect rows(tab)[3] == "The original 100 200 100 200 100 260 240 1200"
-  expect tab.is_visible("Your recipes")
-    and tab.texts(css("ol li")) == ["100 200 100 200 100 260 240"]
+  expect tab.is_visible("Your recipes") and listed(tab) == ["100 200 100 200 100 260 240"]
 }
 
 test "in a large crowd, the focus stays with a cook who's scrolled out of sight, and the original's row is last" {
@@ -170,7 +172,7 @@ test "in a large crowd, the focus stays with a cook who's scrolled out of sight,
   tab.click("Sing the original")
   for _ in 0..14 {
     tab.focus("Hold to pour")
-    for _ in 0..7 { tab.press("space") }
+    press(tab, "space", 7)
     skip(tab, 10s)
   }
 

@@ -1,5 +1,5 @@
 import test_tabs { css, wait }
-import ./helpers { listening, opened, pour, rows }
+import ./helpers { opened, playing, pour, rows }
 
 with test_tabs
 
@@ -9,7 +9,7 @@ test "the book starts with Agnes's measures" {
 
 test "your row fills in as you pour, and marks the handfuls that are sounding" {
   set_time_limit(120s)
-  tab = listening()
+  tab = playing()
   pour(tab, [100, 250])
   expect rows(tab) == ["You 100 250 · · · · · 350", "Agnes 204 112 182 204 182 134 182 1200"]
   expect tab.texts(css(".sounding")) == ["250", "112"]
@@ -17,7 +17,7 @@ test "your row fills in as you pour, and marks the handfuls that are sounding" {
 
 test "generations go by in a hidden tab, and their different measures all add up" {
   set_time_limit(120s)
-  tab = listening()
+  tab = playing()
   tab.hide()
   wait(145s)
   tab.show()

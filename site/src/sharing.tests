@@ -1,11 +1,11 @@
 import test_tabs { BrowserTab, css, open_tab, role, wait }
-import ./helpers { listening, opened, pour, rows, sparingly }
+import ./helpers { opened, playing, pour, press, rows, sparingly }
 
 with test_tabs
 
 test "the link to your recipe starts a friend's family with it" {
   set_time_limit(120s)
-  tab = listening()
+  tab = playing()
   expect not tab.is_visible("Copy a link to your recipe")
   pour(tab, [100, 200, 100, 200, 100, 260, 10])
   wait(3s)
@@ -26,7 +26,7 @@ test "the link to your recipe starts a friend's family with it" {
 test "the button says that it has copied the link, and then offers it again" {
   set_time_limit(120s)
   tab = opened()
-  for _ in 0..7 { tab.press("space") }
+  press(tab, "space", 7)
   tab.click("Copy a link to your recipe")
   wait(2s)
   expect tab.texts(css(".share")) == ["Link copied"]
@@ -36,7 +36,7 @@ test "the button says that it has copied the link, and then offers it again" {
 
 test "the link is to your new bowl as soon as it's full, even if you pause there" {
   set_time_limit(120s)
-  tab = listening()
+  tab = playing()
   pour(tab, [100, 200, 100, 200, 100, 260, 10])
   wait(3s)
   pour(tab, [50, 60, 70, 80, 90, 100, 10])
@@ -53,7 +53,7 @@ fn expect_link(tab: BrowserTab, recipe: Str) {
 
 test "the button still copies your bowl once your ring has gone" {
   set_time_limit(120s)
-  tab = sparingly(listening())
+  tab = sparingly(playing())
   pour(tab, [100, 200, 100, 200, 100, 260, 10])
   wait(3m)
   expect rows(tab).size == 10 and not rows(tab).any(row => row.starts_with("You"))
@@ -62,7 +62,7 @@ test "the button still copies your bowl once your ring has gone" {
 
 test "the button never goes, and copies your last full bowl at every stage of the round" {
   set_time_limit(240s)
-  tab = sparingly(listening())
+  tab = sparingly(playing())
   pour(tab, [100, 200, 100, 200, 100, 260, 10])
   always(
     () => tab.is_visible(css(".share")),

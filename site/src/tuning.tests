@@ -1,11 +1,7 @@
 import test_tabs { BrowserTab, css, open_blank_tab, wait }
-import ./helpers { bare_click, opened, pour, rows, skip, sparingly, weight }
+import ./helpers { bare_click, listed, opened, pour, press, rows, skip, sparingly, weight, words }
 
 with test_tabs
-
-fn press(tab: BrowserTab, key: Str, times: Int) {
-  for _ in 0..times { tab.press(key) }
-}
 
 // The first screen, just as a handful of 200 g has landed.
 fn poured() -> BrowserTab {
@@ -56,7 +52,7 @@ test "the weights that you tuned go into your link and your list, and onto the s
   tab.press("space")
   tab.press(each("up", "down"))
   expect rows(tab)[0] == "You 204 112 182 204 182 134 182 1200"
-  expect tab.texts(css("ol li")) == ["204 112 182 204 182 134 182"]
+  expect listed(tab) == ["204 112 182 204 182 134 182"]
   tab.click("Copy a link to your recipe")
   expect tab.copied()?.ends_with("/?recipe=204-112-182-204-182-134-182") == true
 
@@ -78,7 +74,7 @@ test "a change starts your eight seconds afresh, but the old hand's handfuls can
   wait(2s)
   tab.press("up")
   expect rows(tab)[0] == "You 199 166 · · · · · 365"
-  expect tab.has_text(css(".caption"), "An old hand")
+  expect words(tab).contains("An old hand")
   wait(8s)
   expect rows(tab)[0] == "You 199 166 167 167 167 167 167 1200"
 }
@@ -199,7 +195,7 @@ test "the instructions for tuning don't move the pour button" {
   pour_button = tab.bounding_box("Hold to pour")
   for _ in 0..6 {
     tab.press("space")
-    expect tab.has_text(css(".caption"), "tune")
+    expect words(tab).contains("tune")
     expect tab.bounding_box("Hold to pour") == pour_button
   }
 }

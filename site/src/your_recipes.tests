@@ -1,16 +1,12 @@
 import random
 import test_tabs { BrowserTab, css, open_blank_tab, role, wait }
-import ./helpers { listening, opened, pour, rows, skip, sparingly }
+import ./helpers { listed, opened, playing, pour, press, rows, skip, sparingly, words }
 
 with test_tabs
 
 const careful = "100 200 100 200 100 260 240"
 const stray = "30 195 195 195 195 195 195"
 const agnes = "Agnes 204 112 182 204 182 134 182 1200"
-
-fn listed(tab: BrowserTab) -> List<Text> {
-  tab.texts(css("ol li")).map(row => row.words().list().join(" "))
-}
 
 fn opened_with(saved: Str, address: Str = "/") -> BrowserTab {
   tab = open_blank_tab()
@@ -22,14 +18,14 @@ fn opened_with(saved: Str, address: Str = "/") -> BrowserTab {
 // One handful of this weight, and then six taps.
 fn fill(tab: BrowserTab, grams: Int) {
   pour(tab, [grams])
-  for _ in 0..6 { tab.press("space") }
+  press(tab, "space", 6)
 }
 
 fn filled(grams: Int) -> Text { "{grams} 30 30 30 30 30 {1050 - grams}" }
 
 test "a bowl is listed as soon as it's full, even if it's finished for you, and outlasts a reload" {
   set_time_limit(120s)
-  tab = sparingly(listening())
+  tab = sparingly(playing())
   pour(tab, [100, 200, 100, 200, 100, 260])
   expect not tab.is_visible("Your recipes")
   tab.key_down("space")
@@ -49,7 +45,7 @@ test "a bowl is listed as soon as it's full, even if it's finished for you, and 
 
 test "the list has the last ten of eleven bowls, and one that's filled again moves to the top" {
   set_time_limit(240s)
-  tab = sparingly(listening())
+  tab = sparingly(playing())
   for grams in 101..=111 {
     fill(tab, grams)
     wait(10s)
@@ -62,7 +58,7 @@ test "the list has the last ten of eleven bowls, and one that's filled again mov
 
 test "a bowl that's finished for you in a hidden tab is saved there" {
   set_time_limit(120s)
-  tab = sparingly(listening())
+  tab = sparingly(playing())
   tab.press("space")
   tab.hide()
   wait(25s)
@@ -80,7 +76,7 @@ test "nobody else's bowl is listed" {
 
 test "tabs share the list, and a bowl that's filled again in one moves above the other's" {
   set_time_limit(120s)
-  (first, second) = (sparingly(listening()), sparingly(listening()))
+  (first, second) = (sparingly(playing()), sparingly(playing()))
   fill(first, 101)
   fill(second, 102)
   wait(10s)
@@ -95,7 +91,7 @@ test "bowls that three tabs fill at the same moment are all kept" {
   tabs = [sparingly(opened()), sparingly(opened()), sparingly(opened())]
   for place, tab in tabs {
     pour(tab, [101 + place])
-    for _ in 0..5 { tab.press("space") }
+    press(tab, "space", 5)
   }
 
   for tab in tabs { tab.press("space") }
@@ -105,7 +101,7 @@ test "bowls that three tabs fill at the same moment are all kept" {
 
 test "a bowl is saved again if another tab writes over it at that moment" {
   set_time_limit(120s)
-  tab = sparingly(listening())
+  tab = sparingly(playing())
   fill(tab, 101)
   tab.store(:local, "recipes", "100-200-100-200-100-260-240")
   wait(1s)
@@ -115,7 +111,7 @@ test "a bowl is saved again if another tab writes over it at that moment" {
 
 test "a tab that missed another's bowl doesn't write over it" {
   set_time_limit(120s)
-  tab = sparingly(listening())
+  tab = sparingly(playing())
   tab.store(:local, "recipes", "100-200-100-200-100-260-240", is_heard: false)
   fill(tab, 101)
   expect listed(tab) == [filled(101), careful]
@@ -137,7 +133,7 @@ test "damage to what's saved is left out, and the next bowl is kept" {
 
 test "with saving refused, you can still pour a bowl and copy its link" {
   set_time_limit(120s)
-  tab = sparingly(listening())
+  tab = sparingly(playing())
   tab.set_storage_full(true)
   fill(tab, 101)
   wait(1s)
@@ -236,7 +232,7 @@ test "choosing a recipe starts afresh with it, by mouse or keyboard, and leaves 
   } else {
     // Tab stops at the switch, at the table, at each of its two cooks, and then at each recipe.
     tab.focus("Volume")
-    for _ in 0..6 { tab.press("tab") }
+    press(tab, "tab", 6)
     tab.press(way)
   }
 
@@ -286,7 +282,7 @@ test "a link to a recipe in your list begins with you, and the captions call it 
   expect tab.is_visible("You make up the missing 240 grams, and the bowl is full.")
   wait(3s)
   expect tab.is_visible("Ottilie, your granddaughter")
-  expect tab.has_text(css(".caption"), "swears that this is your recipe")
+  expect words(tab).contains("swears that this is your recipe")
   expect listed(tab) == [stray, careful]
 
   // Filling it again is what moves it.

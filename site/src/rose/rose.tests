@@ -1,7 +1,7 @@
 // These tests read the window back from the canvas's pixels.
 import math { tau }
 import test_tabs { BrowserTab, TestColor, css, wait }
-import ../helpers { chosen_rows, listening, opened, pour, rows, skip, sparingly }
+import ../helpers { chosen_rows, opened, playing, pour, press, rows, skip, sparingly }
 
 with test_tabs
 
@@ -31,7 +31,7 @@ fn tint(color: TestColor) -> Text {
 
 test "the pane that's lit runs from the last note to this one" {
   set_time_limit(120s)
-  tab = listening()
+  tab = playing()
   wait(4s)
   expect is_lit_between(tab, 215.0, 204, 316)
   wait(4.5s)
@@ -40,7 +40,7 @@ test "the pane that's lit runs from the last note to this one" {
 
 test "your ring shows your own handfuls, outside your grandmother's" {
   set_time_limit(120s)
-  tab = listening()
+  tab = playing()
   pour(tab, [400, 300])
   expect is_lit_between(tab, 330.0, 400, 700)
   expect colors(tab, 330.0, [17, 383, 417, 683]).map(tint) == ["blue", "blue", "red", "red"]
@@ -49,8 +49,8 @@ test "your ring shows your own handfuls, outside your grandmother's" {
 }
 
 // At twice the usual sharpness, even the finest line covers whole pixels.
-fn listening_closely() -> BrowserTab {
-  tab = listening()
+fn playing_sharply() -> BrowserTab {
+  tab = playing()
   tab.resize(1280, 800, pixel_ratio: 2.0)
   tab
 }
@@ -79,7 +79,7 @@ fn is_note_at(tab: BrowserTab, radius: F64, cents: Int) -> Bool {
 
 test "the bright line is at the pitch that she's singing, as she slides and as she holds it" {
   set_time_limit(120s)
-  tab = listening_closely()
+  tab = playing_sharply()
   for (time, cents) in [(1s, 0), (606ms, 102), (894ms, 204), (6s, 884), (2s, 1109)] {
     look_after(tab, time)
     expect is_note_at(tab, 130.0, cents) and is_note_at(tab, 310.0, cents)
@@ -88,14 +88,14 @@ test "the bright line is at the pitch that she's singing, as she slides and as s
 
 test "a pane is lit only as far as her voice has climbed" {
   set_time_limit(120s)
-  tab = listening()
+  tab = playing()
   look_after(tab, 1606ms)
   expect is_lit_between(tab, 215.0, 0, 102)
 }
 
 test "your bright line is at your own note, and Agnes's at hers" {
   set_time_limit(120s)
-  tab = listening_closely()
+  tab = playing_sharply()
   pour(tab, [400, 300])
   expect is_note_at(tab, 330.0, 700) and not is_note_at(tab, 330.0, 316)
   expect is_note_at(tab, 170.0, 316) and not is_note_at(tab, 170.0, 700)
@@ -103,14 +103,14 @@ test "your bright line is at your own note, and Agnes's at hers" {
 
 test "your pane and your bright line follow your tuning, even in a pause" {
   set_time_limit(120s)
-  tab = listening_closely()
+  tab = playing_sharply()
   pour(tab, [200])
   if each(true, false) { tab.click("Pause") }
   wait(500ms)
-  for _ in 0..4 { tab.press("up") }
+  press(tab, "up", 4)
   wait(250ms)
   expect is_note_at(tab, 330.0, 204) and not is_note_at(tab, 330.0, 200)
-  for _ in 0..5 { tab.press("shift+down") }
+  press(tab, "shift+down", 5)
   wait(250ms)
   expect is_lit_between(tab, 330.0, 0, 154) and is_lit_between(tab, 170.0, 0, 204)
 }
@@ -167,7 +167,7 @@ fn expect_ring(tab: BrowserTab, radius: F64, handfuls: [Int], sung: Int) {
 
 test "in a full window, each ring's pane is brightest while it sounds" {
   set_time_limit(240s)
-  tab = listening_closely()
+  tab = playing_sharply()
 
   // These are before the second handful, on its note, and on the next one.
   var brightness = List<List<Int>>()
@@ -189,7 +189,7 @@ test "in a full window, each ring's pane is brightest while it sounds" {
 
 test "a full window shows each cook's own panes and note, before and after its oldest leaves" {
   set_time_limit(240s)
-  tab = listening_closely()
+  tab = playing_sharply()
 
   // The first two windows have rings of the same sizes, so a stale picture would seem to fit.
   for (time, oldest, seconds, sung) in [
@@ -208,7 +208,7 @@ test "a full window shows each cook's own panes and note, before and after its o
 
 test "every pane is lit in the unison" {
   set_time_limit(120s)
-  tab = listening()
+  tab = playing()
   wait(1s)
   panes = [85, 260, 392, 583, 778, 934, 1094]
   expect not colors(tab, 260.0, panes).any(is_lit)
@@ -233,7 +233,7 @@ test "the studs are at the notes of the recipe that's being handed down" {
 
 test "the window grows a ring for each cook, but not while it's paused" {
   set_time_limit(120s)
-  tab = listening()
+  tab = playing()
   wait(13s)
   tab.click("Pause")
   wait(20s)
@@ -262,7 +262,7 @@ fn is_edged(tab: BrowserTab, radius: F64) -> Bool {
 
 test "a tap on a ring singles out its cook and marks it, and one on the bowl or the rim doesn't" {
   set_time_limit(120s)
-  tab = sparingly(listening())
+  tab = sparingly(playing())
   look_after(tab, 44.5s)
   tab.resize(390, 800, pixel_ratio: 3.0)
   button = tab.bounding_box("Hold to pour")
@@ -288,7 +288,7 @@ test "a tap on a ring singles out its cook and marks it, and one on the bowl or 
 
 test "after a click on a ring, Space still pours, and your own ring can't be chosen" {
   set_time_limit(120s)
-  tab = sparingly(listening())
+  tab = sparingly(playing())
   skip(tab, 15s)
   tab.focus("Pause")
   tap_at(tab, 150.0)
