@@ -1,3 +1,5 @@
+import ./gathering { tap_seven_times }
+
 fn round_after(milliseconds: Int) -> Round {
   var round = Round(1)
   round.advance(milliseconds)
@@ -89,11 +91,7 @@ test "nobody sings your measures again, even if your bowl leaves little room for
 
 test "seven quick taps wait on the sixth note until the choir gets there" {
   var round = round_after(0)
-  for _ in 0..7 {
-    round.press()
-    round.release()
-  }
-
+  tap_seven_times(edit round)
   round.advance(1400)
   expect round.levels() == [180, 204]
   round.advance(5500)

@@ -1,10 +1,12 @@
 // These tests measure the samples that go to the speaker.
-import math { tau }
 import ../bowl
 import ../family { Cook }
+import ../gathering { after_tapping_out, tap_seven_times }
 import ../voice { Voice }
-
-const rate = 16_000.0
+import ./measures {
+  Channel, is_pure_octave, peak, pitch, power, rate, roughness, share, shiver, strength, tapered,
+  treble,
+}
 
 fn choir_at(milliseconds: Int) -> Choir {
   var round = Round(1)
@@ -12,63 +14,18 @@ fn choir_at(milliseconds: Int) -> Choir {
   Choir(round, rate)
 }
 
-// A device with one speaker plays the average of the two channels.
-type Channel = left | right | mono
-
-fn heard(channel: Channel, left: F64, right: F64) -> F64 {
-  match channel {
-    :left => left
-    :right => right
-    :mono => (left + right) / 2.0
-  }
-}
-
 // A block of 128 samples lasts eight milliseconds.
 fn Choir.record(edit self, milliseconds: Int, channel: Channel) -> List<F64> {
   var samples = List<F64>(), block = List.filled(256, F32(0.0))
   for _ in 0..milliseconds / 8 {
     @fill(edit block)
-    for frame in 0..128 {
-      samples.push(heard(channel, F64(block[2 * frame]), F64(block[2 * frame + 1])))
-    }
+    samples.extend(channel.of(block))
   }
 
   samples
 }
 
 fn Choir.sing_on(edit self, milliseconds: Int) { _ = @record(milliseconds, :mono) }
-
-// The pitch in cents above 264 Hz, by timing the wave as it rises through zero.
-fn pitch(samples: [F64]) -> F64 {
-  var crossings = List<F64>()
-  for i in 1..samples.size {
-    (a, b) = (samples[i - 1], samples[i])
-    if a < 0.0 <= b { crossings.push(F64(i) - b / (b - a)) }
-  }
-
-  period = (crossings[crossings.size - 1] - crossings[0]) / F64(crossings.size - 1)
-  1200.0 * (rate / period / 264.0).log2()
-}
-
-// The amplitude of the sine at one pitch.
-fn strength(samples: [F64], cents: Int) -> F64 {
-  step = tau * 264.0 * (F64(cents) / 1200.0).exp2() / rate
-  var across = 0.0, up = 0.0
-  for i, sample in samples {
-    across += sample * (step * F64(i)).cos()
-    up += sample * (step * F64(i)).sin()
-  }
-
-  2.0 * across.hypot(up) / F64(samples.size)
-}
-
-fn power(samples: [F64]) -> F64 { samples.sum(x => x * x) / F64(samples.size) }
-
-fn peak(samples: [F64]) -> F64 {
-  var highest = 0.0
-  for sample in samples { highest = max(highest, sample.abs()) }
-  highest
-}
 
 test "each note that's heard is the far edge of its pane, to a twentieth of a cent" {
   channel = each(Channel.all)
@@ -95,11 +52,10 @@ test "the whole choir lands on one pure tone, and nobody cancels anybody" {
   var choir = choir_at(each(1, 4, 30) * 14_000 + 8000)
   choir.sing_on(3400)
   samples = choir.record(1000, channel)
-  octave = strength(samples, 1200)
-  expect octave * octave / 2.0 > 0.9999 * power(samples)
+  expect is_pure_octave(samples)
 
   loudness = choir.round.voices().sum(voice => voice.loudness())
-  expect octave.is_near(0.13 * loudness, 0.01)
+  expect strength(samples, 1200).is_near(0.13 * loudness, 0.01)
 }
 
 test "a newcomer never cancels her grandmother on the low note" {
@@ -116,10 +72,6 @@ test "flour hisses while it falls, and not after" {
   falling = choir.record(300, channel)
   choir.sing_on(600)
   expect power(treble(falling)) > 20.0 * power(treble(choir.record(300, channel)))
-}
-
-fn treble(samples: [F64]) -> List<F64> {
-  List.filled_by(samples.size - 2, i => samples[i] - 2.0 * samples[i + 1] + samples[i + 2])
 }
 
 test "a full choir never clips, and there's no click as its oldest voice goes" {
@@ -214,11 +166,8 @@ test "the choir keeps time and tune when a block isn't a whole number of millise
 
 test "the first cook's note dies away on the fading curve, bowl after bowl, until she's gone" {
   // The rest of the family descends from your pinches, and so leaves her high note to her.
-  var round = Round(1, gift: bowl.recipe_of([900, 30, 30, 30, 30, 30]))
-  for _ in 0..7 {
-    round.press()
-    round.release()
-  }
+  var round = crowded_round(0)
+  tap_seven_times(edit round)
 
   var age = 0
   while age < 150_000 {
@@ -237,11 +186,6 @@ test "the first cook's note dies away on the fading curve, bowl after bowl, unti
   }
 }
 
-// Easing a recording in and out keeps its loud notes out of the measure of a faint one.
-fn tapered(samples: [F64]) -> List<F64> {
-  List.filled_by(samples.size, i => samples[i] * (1.0 - (tau * F64(i) / F64(samples.size)).cos()))
-}
-
 test "a sliding voice is within five cents of the flour that has fallen" {
   // Her first handful is half poured at 1606, which is the middle of the recording.
   var choir = choir_at(1006)
@@ -250,15 +194,19 @@ test "a sliding voice is within five cents of the flour that has fallen" {
   expect strength(samples, 102) > max(strength(samples, 92), strength(samples, 112))
 }
 
+// One long block of just these parts, during which the round stands still.
+fn Choir.sing_block(edit self, parts: [Part], blend: Blend) -> List<F32> {
+  var block = List.filled(2 * (rate * blend.seconds).to_int_clamped(), F32(0.0))
+  @sing(parts, blend, edit block)
+  block
+}
+
 // A quarter of a second of one voice by itself, once it has swelled.
 fn solo(voice: Voice, channel: Channel) -> List<F64> {
-  var choir = choir_at(0), block = List.filled(8000, F32(0.0))
-  for _ in 0..3 {
-    block.fill(0.0)
-    choir.sing([Part.usual(voice)], Blend { seconds: 0.25, gain: 1.0, unison: 0.0 }, edit block)
-  }
-
-  List.filled_by(4000, frame => heard(channel, F64(block[2 * frame]), F64(block[2 * frame + 1])))
+  var choir = choir_at(0)
+  blend = Blend { seconds: 0.25, gain: 1.0, unison: 0.0 }
+  for _ in 0..2 { _ = choir.sing_block([Part.usual(voice)], blend) }
+  channel.of(choir.sing_block([Part.usual(voice)], blend))
 }
 
 fn aged(generation: Int, seconds: Int) -> Cook {
@@ -286,17 +234,7 @@ test "an old voice fades gradually in each ear, whichever side she drifts to" {
 // You have tapped out this many bowls in a row, each beside a new granddaughter. The first cook has
 // her high notes to herself.
 fn crowded_round(bowls: Int) -> Round {
-  var round = Round(1, gift: bowl.recipe_of([900, 30, 30, 30, 30, 30]))
-  for _ in 0..bowls {
-    for _ in 0..7 {
-      round.press()
-      round.release()
-    }
-
-    while round.turn is not none { round.tick() }
-  }
-
-  round
+  after_tapping_out(Round(1, gift: bowl.recipe_of([900, 30, 30, 30, 30, 30])), bowls)
 }
 
 test "an old voice doesn't duck as you join a crowd" {
@@ -338,6 +276,21 @@ test "however you pour, and into any crowd, every voice fades gradually and noth
   }
 }
 
+// Taps out a bowl while the choir sings, and expects that nothing clips until it's over. After the
+// taps, the original sings at the times in the bowl that it's wanted for.
+fn Choir.tap_out_bowl(edit self, channel: Channel, wants_original: fn(Int) -> Bool) {
+  for _ in 0..7 {
+    @round.press()
+    expect peak(@record(40, channel)) < 1.0
+    @round.release()
+  }
+
+  while @round.turn is not none {
+    if @listening.sings_original != wants_original(@round.time) { @switch_original() }
+    expect peak(@record(8, channel)) < 1.0
+  }
+}
+
 test "a full family softens in time, even if you come in with every granddaughter" {
   set_time_limit(120s)
   channel = each(Channel.left, Channel.right)
@@ -345,13 +298,7 @@ test "a full family softens in time, even if you come in with every granddaughte
   var choir = choir_at(140_000)
   for _ in 0..14 {
     choir.sing_on(delay)
-    for _ in 0..7 {
-      choir.round.press()
-      expect peak(choir.record(40, channel)) < 1.0
-      choir.round.release()
-    }
-
-    while choir.round.turn is not none { expect peak(choir.record(8, channel)) < 1.0 }
+    choir.tap_out_bowl(channel, _ => false)
   }
 }
 
@@ -365,7 +312,7 @@ fn share_heard(round: Round, after: Int, cents: Int) -> F64 {
   choir.sing_on(296)
   first = choir.record(216, :mono)
   softening = choir.crowd_gain
-  strength(tapered(first + choir.record(264, :mono)), cents) / (0.13 * softening)
+  share(first + choir.record(264, :mono), cents) / softening
 }
 
 test "the oldest of thirteen voices is still heard" {
@@ -398,14 +345,14 @@ test "every voice in a crowd of any size is heard at her own loudness, in both e
   })
 
   // Overtones would land on other voices' notes, and the unison's blend has none.
-  var choir = choir_at(0), block = List.filled(64_000, F32(0.0))
-  for _ in 0..2 {
-    block.fill(0.0)
-    choir.sing(voices.map(Part.usual), Blend { seconds: 2.0, gain: 1.0, unison: 1.0 }, edit block)
-  }
+  blend = Blend { seconds: 2.0, gain: 1.0, unison: 1.0 }
 
-  for side in 0..2 {
-    samples = tapered(List.filled_by(32_000, frame => F64(block[2 * frame + side])))
+  // They swell in the first block.
+  var choir = choir_at(0)
+  _ = choir.sing_block(voices.map(Part.usual), blend)
+  block = choir.sing_block(voices.map(Part.usual), blend)
+  for channel in [Channel.left, :right] {
+    samples = tapered(channel.of(block))
     for voice in voices {
       expect strength(samples, voice.level).is_near(voice.loudness(), 0.002)
     }
@@ -426,11 +373,6 @@ fn choir_with_high_elder(age: Int) -> Choir {
   Choir(round, rate)
 }
 
-// The strength of a note over the next 480 ms, as a share of a full voice.
-fn Choir.share(edit self, cents: Int, channel: Channel = :mono) -> F64 {
-  strength(tapered(@record(480, channel)), cents) / 0.13
-}
-
 // Sings on until everyone is holding her first note.
 fn Choir.reach_first_note(edit self) {
   while not (2300 <= @round.time < 2308) { @sing_on(8) }
@@ -445,7 +387,7 @@ test "a chosen cook is heard in the middle, as a full voice until 70 seconds and
   // This is for the middle of the recording, less the 30 ms by which a tone's swell trails.
   age = choir.round.family.cooks[choir.round.family.cooks.size - 1].age + 480 / 2 - 30
   expected = min(F64(140_000 - age) / 70_000.0, 1.0)
-  expect choir.share(900, each(Channel.all)).is_near(expected, 0.002)
+  expect share(choir.record(480, each(Channel.all)), 900).is_near(expected, 0.002)
 }
 
 test "another cook is heard at a tenth, and at all of her strength once you hear everyone" {
@@ -455,7 +397,8 @@ test "another cook is heard at a tenth, and at all of her strength once you hear
     lowered.choose(3)
     usual.reach_first_note()
     lowered.reach_first_note()
-    expect (lowered.share(900, channel) / usual.share(900, channel)).is_near(expected, 0.002)
+    ratio = share(lowered.record(480, channel), 900) / share(usual.record(480, channel), 900)
+    expect ratio.is_near(expected, 0.002)
   }
 }
 
@@ -467,7 +410,7 @@ test "you're heard as strongly beside a chosen cook as with nobody chosen, even 
     choir.sing_on(1000)
     choir.pour(500)
     choir.sing_on(1000)
-    choir.share(500)
+    share(choir.record(480, :mono), 500)
   })
 
   expect shares[0] > 0.5 and shares[1].is_near(shares[0], 0.002)
@@ -484,9 +427,6 @@ test "the hiss is lowered with the cooks whose flour it is" {
 
   expect (hisses[1] / hisses[0]).is_near(0.1, 0.01)
 }
-
-// How sharply the wave bends, which a click would add to.
-fn roughness(samples: [F64]) -> F64 { peak(treble(treble(samples))) }
 
 // Six cooks are humming the low note, and the oldest are far to either side.
 fn humming_choir() -> Choir {
@@ -546,17 +486,14 @@ test "the original is heard in the middle as a full voice, and lands with ten co
 
   // Its first note is too near the cooks' to measure in the crowd.
   var alone = copy choir
-  var block = List.filled(8000, F32(0.0))
-  alone.sing(alone.parts()[10..], alone.blend(0.25), edit block)
-  samples = List.filled_by(4000, i => heard(channel, F64(block[2 * i]), F64(block[2 * i + 1])))
+  samples = channel.of(alone.sing_block(choir.parts()[10..], choir.blend(0.25)))
   expect strength(tapered(samples), 100).is_near(0.13, 0.0005)
   expect pitch(samples).is_near(100.0, 0.05)
 
   choir.sing_on(9200)
   unison = choir.record(1000, channel)
-  octave = strength(unison, 1200)
-  expect choir.parts().size == 11 and octave * octave / 2.0 > 0.9999 * power(unison)
-  expect octave.is_near(0.13 * choir.parts().sum(part => part.loudness()), 0.005)
+  expect choir.parts().size == 11 and is_pure_octave(unison)
+  expect strength(unison, 1200).is_near(0.13 * choir.parts().sum(part => part.loudness()), 0.005)
 }
 
 test "the original comes and goes without a click, and leaves the music as it was" {
@@ -594,19 +531,10 @@ test "the original doesn't make a growing crowd clip, whenever it comes in" {
   is_flickering = each(false, true)
   var choir = choir_at(140_000)
   choir.switch_original()
-  for _ in 0..14 {
-    for _ in 0..7 {
-      choir.round.press()
-      expect peak(choir.record(40, channel)) < 1.0
-      choir.round.release()
-    }
 
-    while choir.round.turn is not none {
-      // It's off for most of each bowl, and comes in with the last handful.
-      is_wanted = not is_flickering or choir.round.time >= 10_300
-      if choir.listening.sings_original != is_wanted { choir.switch_original() }
-      expect peak(choir.record(8, channel)) < 1.0
-    }
+  // If it flickers, it's off for most of each bowl, and comes in with the last handful.
+  for _ in 0..14 {
+    choir.tap_out_bowl(channel, time => not is_flickering or time >= 10_300)
   }
 }
 
@@ -659,19 +587,13 @@ fn choir_beside_agnes(grams: Int) -> Choir {
   choir
 }
 
-// How far the loudness falls in two seconds, as a share of its highest.
-fn Choir.shiver(edit self) -> F64 {
-  peaks = List.filled_by(50, _ => peak(@record(40, :mono)))
-  1.0 - (peaks.min() else panic("there are fifty")) / (peaks.max() else panic("there are fifty"))
-}
-
 test "tuning to Agnes's note stops the shiver, and neither of you cancels the other" {
   var choir = choir_beside_agnes(200)
-  expect choir.shiver() > 0.5
+  expect shiver(choir.record(2000, :mono)) > 0.5
   choir.sing_on(each(0, 360, 720, 1080))
   for _ in 0..4 { choir.tune(1) }
   choir.sing_on(304)
-  expect choir.shiver() < 0.03
+  expect shiver(choir.record(2000, :mono)) < 0.03
   samples = choir.record(1000, :mono)
   expect pitch(samples).is_near(204.0, 0.05) and strength(samples, 204) > 0.23
 }

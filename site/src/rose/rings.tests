@@ -1,3 +1,4 @@
+import ../gathering { after_tapping_out }
 import ../listening { Listening }
 import ../round { Round }
 
@@ -48,16 +49,8 @@ test "a chosen cook's ring can be read while she's heard, and no ring jumps as i
 }
 
 test "a chosen cook's ring can be read in the largest crowd" {
-  var round = Round(1), listening = Listening()
-  for _ in 0..14 {
-    for _ in 0..7 {
-      round.press()
-      round.release()
-    }
-
-    while round.turn is not none { round.tick() }
-  }
-
+  round = after_tapping_out(Round(1), 14)
+  var listening = Listening()
   place = each(1, 12, 24)
   listening.choose(round.family.cooks[place].generation, round)
   listening.settle()
