@@ -6,8 +6,8 @@ import time
 
 sys.dont_write_bytecode = True
 sys.path.insert(0, str(pathlib.Path(__file__).parent.parent / "test"))
+from hearing import Sound, is_heard
 from page import PLAY_BUTTON, SPACE, cooks, expect, opened, script
-from speaker import listen
 
 with opened("with a microphone", script("microphone.js")) as tab:
     tab.press_in(PLAY_BUTTON, SPACE)
@@ -17,7 +17,6 @@ with opened("with a microphone", script("microphone.js")) as tab:
 
     # The ninth bowl's unison rings from 122.7 seconds until 125.2.
     time.sleep(start + 124.9 - time.monotonic())
-    sounds = listen(tab)
-    expect("the unison comes on time", sounds and all(sound.is_pure_octave() for sound in sounds))
+    expect("the unison comes on time", is_heard(tab, Sound.is_pure_octave))
     names = cooks(tab)
     expect("there are nine rings, with Zofia the youngest", len(names) == 9 and names[0] == "Zofia")

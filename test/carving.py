@@ -4,7 +4,8 @@ import math
 import sys
 
 sys.dont_write_bytecode = True
-from page import DOWN, UP, expect, opened, pour_the_largest_handful, tap, wait_until
+from page import DOWN, UP, expect, opened, pour_the_largest_handful, tap, wait_for_drawing
+from page import wait_until
 
 # This keeps the words that have been drawn since a canvas was last cleared, where they are, and
 # how large they are on the page.
@@ -39,8 +40,7 @@ def is_carved(tab, handfuls):
 def check_type_size(tab, height):
     size = {"width": 390, "height": height, "deviceScaleFactor": 3, "mobile": True}
     tab.call("Emulation.setDeviceMetricsOverride", **size)
-    for _ in range(3):
-        tab.evaluate("new Promise(requestAnimationFrame)")
+    wait_for_drawing(tab)
     pixels = tab.evaluate("document.querySelector('#glass').typeSize")
     expect(f"at 390 by {height}, they're at least 11 px", 11 <= pixels < 12)
 

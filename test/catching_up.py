@@ -3,8 +3,8 @@
 import sys
 
 sys.dont_write_bytecode = True
+from hearing import Sound, start_the_choir, wait_to_hear
 from page import PLAY_BUTTON, SPACE, cooks, expect, opened, script, tap, wait_until, weight
-from speaker import is_silent, wait_to_hear
 
 # A page that was stuck finds that both clocks have run on. They then stop, at this many seconds
 # after Listen, so that what it should show doesn't depend on this machine's speed.
@@ -18,8 +18,7 @@ STICK_UNTIL = """seconds => {
 
 def listen(tab):
     tab.evaluate("addEventListener('click', () => window.listenedAt ??= performance.now(), true)")
-    tab.press_in(PLAY_BUTTON, SPACE)
-    wait_until("the choir sings", lambda: tab.evaluate("microphone.record()?.left.some(x => x)"))
+    start_the_choir(tab)
 
 
 def check_sticking_for_long(tab):
@@ -55,9 +54,9 @@ def check_singing_while_behind(tab):
 
     # Catching up on a year takes hours, and any round from along the way would spoil the unison.
     tab.evaluate(f"({STICK_UNTIL})(365 * 24 * 3600)")
-    wait_to_hear(tab, "the choir sings on while the page catches up", lambda sound: sound.is_pure_octave())
+    wait_to_hear(tab, "the choir sings on while the page catches up", Sound.is_pure_octave)
     tab.press_in(PLAY_BUTTON, SPACE)
-    wait_to_hear(tab, "Pause doesn't wait for that", is_silent)
+    wait_to_hear(tab, "Pause doesn't wait for that", Sound.is_silent)
 
 
 def check_saving_while_stuck(tab):

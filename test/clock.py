@@ -4,7 +4,9 @@ import sys
 import time
 
 sys.dont_write_bytecode = True
-from page import PLAY_BUTTON, SPACE, cooks, expect, opened, script, wait_until, weight
+from hearing import wait_for_rest
+from page import PLAY_BUTTON, SPACE, cooks, expect, opened, script, wait_for_drawing, wait_until
+from page import weight
 
 # A sleeping device makes no sound, but on some systems the page's clock runs on.
 SLEEP_FOR_A_MINUTE = """{
@@ -17,11 +19,6 @@ STICK_FOR_THREE_SECONDS = """{
   const [until, deadline] = [microphone.context.currentTime + 3, Date.now() + 45_000];
   while (microphone.context.currentTime < until && Date.now() < deadline);
 }"""
-
-
-def wait_for_drawing(tab):
-    for _ in range(3):
-        tab.evaluate("new Promise(requestAnimationFrame)")
 
 
 def check_sleeping(tab):
@@ -43,12 +40,6 @@ def check_sticking(tab):
 
     # That's 750 g or more, but the sound's clock moves a whole buffer at a time.
     expect("a page that was stuck keeps the flour that you heard fall", weight(tab) > 700)
-
-
-def wait_for_rest(tab, description):
-    # Waking takes a moment, so looking at once would miss it.
-    time.sleep(1)
-    wait_until(description, lambda: tab.evaluate("microphone.context.state") == "suspended")
 
 
 def check_resting(tab):

@@ -4,7 +4,8 @@ import itertools
 import sys
 
 sys.dont_write_bytecode = True
-from page import PLAY_BUTTON, SPACE, cooks, expect, is_playing, let_pass, opened, script, wait_until
+from page import PLAY_BUTTON, SPACE, cooks, expect, is_playing, let_pass, opened, script
+from page import wait_for_drawing, wait_until
 
 # With these, the canvases are drawn in Chromium's graphics process, even if there's no GPU.
 FLAGS = [
@@ -41,8 +42,7 @@ RESTORE_IN_TURN = """async order => {
 
 
 def photograph(tab):
-    for _ in range(3):
-        tab.evaluate("new Promise(requestAnimationFrame)")
+    wait_for_drawing(tab)
     return tab.evaluate("photograph()")
 
 

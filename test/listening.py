@@ -3,8 +3,8 @@
 import sys
 
 sys.dont_write_bytecode = True
+from hearing import has_asked_for_sound, record
 from page import cooks, expect, opened, pour_the_largest_handful, script, tap, wait_until
-from speaker import listen
 
 CONTROLS = """
   window.switchOriginal = () => document.querySelector("[role=switch]").click();
@@ -55,8 +55,8 @@ FIVE_MINUTES = """async isFussy => {
 
 
 def strength(tab, cents):
-    """On the left. The microphone may read its channels a block apart, which spoils their sum."""
-    sounds = listen(tab)
+    """On the left, where Agnes drifts to when she isn't singled out."""
+    sounds = record(tab)
     return sounds[0].strength(cents) if sounds else 0
 
 
@@ -68,7 +68,7 @@ def hold_the_first_note(tab):
 
 def check_choosing(tab):
     tab.evaluate("choose('Agnes')")
-    expect("choosing before Listen starts no sound", tab.evaluate("microphone.context") is None)
+    expect("choosing before Listen starts no sound", not has_asked_for_sound(tab))
     full = hold_the_first_note(tab)
     tap(tab, 6)
     wait_until("Maud joins", lambda: cooks(tab) == ["Maud", "You", "Agnes"])

@@ -12,12 +12,18 @@ window.AudioContext = class extends AudioContext {
     const splitter = new ChannelSplitterNode(this, { numberOfOutputs: 2 });
     this.#inlet.connect(speakerOf.call(this));
     this.#inlet.connect(splitter);
-    const [left, right] = [0, 1].map(
-      channel => splitter.connect(new AnalyserNode(this, { fftSize: 32768 }), channel),
-    );
+
+    // These are left, right and mono. Two analysers may be read a block apart, which would spoil
+    // their sum, so mono has one of its own, which averages the channels as they play.
+    const analyser = () => new AnalyserNode(this, { fftSize: 32768 });
+    const analysers = [
+      splitter.connect(analyser(), 0),
+      splitter.connect(analyser(), 1),
+      this.#inlet.connect(analyser()),
+    ];
 
     microphone.context = this;
-    microphone.record = () => ({ rate: this.sampleRate, left: latest(left), right: latest(right) });
+    microphone.record = () => ({ rate: this.sampleRate, channels: analysers.map(latest) });
   }
 
   get destination() {

@@ -3,9 +3,9 @@
 import sys
 
 sys.dont_write_bytecode = True
+from hearing import wait_for_note, wait_for_rest
 from page import PLAY_BUTTON, SPACE, expect, let_pass, notices, opened, script, tap, wait_until
 from page import weight
-from speaker import listen
 
 LOAD_COUNTER = """{
   window.loadsEnded = 0;
@@ -31,14 +31,14 @@ def cut_short(request):
     request.wfile.write(b"Content-Length: 9999\r\n\r\n// ")
 
 
-def listen_again(tab):
+def pause_and_listen(tab):
     for _ in ["Pause", "Listen"]:
         tab.press_in(PLAY_BUTTON, SPACE)
 
 
 def listen_after_a_rest(tab):
     tab.press_in(PLAY_BUTTON, SPACE)
-    wait_until("the sound rests", lambda: tab.evaluate("microphone.context.state") == "suspended")
+    wait_for_rest(tab, "the sound rests")
     wait_for_notice(tab)
     tab.press_in(PLAY_BUTTON, SPACE)
 
@@ -52,15 +52,6 @@ def wait_for_notice(tab):
     notice = notices(tab)
     is_helpful = "couldn’t be loaded" in notice and "Listen" in notice and "browser" not in notice
     expect(f"it says what to do, and doesn't blame the browser: {notice}", is_helpful)
-
-
-def wait_for_note(tab, cents):
-    def is_heard():
-        sounds = listen(tab)
-        return sounds and all(sound.has_note(cents, 80) for sound in sounds)
-
-    wait_until(f"the choir sings {cents} cents", is_heard)
-    expect("the notice has gone", not notices(tab))
 
 
 def check_trying_again(tab, fault, try_again, failures):
@@ -79,7 +70,9 @@ def check_trying_again(tab, fault, try_again, failures):
     try_again(tab)
 
     # That's Agnes's second note, or your own if you've poured.
-    wait_for_note(tab, weight(tab))
+    cents = weight(tab)
+    wait_for_note(tab, f"the choir sings {cents} cents", cents)
+    expect("the notice has gone", not notices(tab))
 
 
 def check_advice(tab):
@@ -112,16 +105,16 @@ def check_sticking(tab):
 def check_having_no_sound(tab):
     tab.press_in(PLAY_BUTTON, SPACE)
     wait_until("it says so", lambda: "This browser can’t make the sound" in notices(tab))
-    listen_again(tab)
+    pause_and_listen(tab)
     let_pass(tab, 3200)
     expect("and plays in silence", weight(tab) == 316 and "plays in silence" in notices(tab))
 
 
 for fault, try_again, failures in [
-    (drop_connection, listen_again, 1),
+    (drop_connection, pause_and_listen, 1),
     (drop_connection, pour, 2),
     (refuse, listen_after_a_rest, 1),
-    (cut_short, listen_again, 3),
+    (cut_short, pause_and_listen, 3),
 ]:
     with opened(f"for {fault.__name__} and {try_again.__name__}", FIRST_SCRIPT) as tab:
         check_trying_again(tab, fault, try_again, failures)

@@ -63,6 +63,11 @@ def is_playing(tab):
     return tab.evaluate(f"document.querySelector('{PLAY_BUTTON}').textContent") == "Pause"
 
 
+def wait_for_drawing(tab):
+    for _ in range(3):
+        tab.evaluate("new Promise(requestAnimationFrame)")
+
+
 def let_pass(tab, milliseconds):
     """Moves the clock of held_clock.js on, and waits for the page to show it."""
     tab.evaluate(f"letPass({milliseconds})")

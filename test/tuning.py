@@ -4,9 +4,9 @@ import sys
 
 sys.dont_write_bytecode = True
 import catching_up
+from hearing import has_asked_for_sound, is_resting, wait_for_note, wait_for_rest
 from page import DOWN, PLAY_BUTTON, SPACE, UP, expect, opened, pour_the_largest_handful, script
-from page import tap, wait_until, weight
-from speaker import listen
+from page import tap, wait_until, weight, your_handfuls
 
 SHIFT = {"modifiers": 8}
 
@@ -14,30 +14,24 @@ SHIFT = {"modifiers": 8}
 WATCH_KEYS = "addEventListener('keydown', event => setTimeout(() => window.wasTaken = event.defaultPrevented))"
 
 
-def wait_to_hear_on_the_left(tab, description, cents):
-    """The microphone may read its channels a block apart, which spoils their sum."""
-    wait_until(description, lambda: any(left.has_note(cents, 80) for left in listen(tab)[:1]))
-
-
 def check_hearing(tab):
     tab.press_in("#pour", UP)
     tab.press_in(".tuning button", SPACE)
-    expect("tuning before Listen starts no sound", tab.evaluate("microphone.context") is None)
+    expect("tuning before Listen starts no sound", not has_asked_for_sound(tab))
 
     pour_the_largest_handful(tab)
     tab.press_in("#pour", DOWN | SHIFT)
     for _ in range(2):
         tab.press_in("#pour", UP)
-    wait_to_hear_on_the_left(tab, "you sing the weight that you tuned", 1012)
+    wait_for_note(tab, "you sing the weight that you tuned", 1012)
 
     tab.press_in(PLAY_BUTTON, SPACE)
-    is_resting = lambda: tab.evaluate("microphone.context.state") == "suspended"
-    wait_until("the audio thread rests in a pause", is_resting)
+    wait_for_rest(tab, "the audio thread rests in a pause")
     for _ in range(2):
         tab.press_in("#pour", DOWN)
-    wait_until("tuning then leaves it resting", lambda: weight(tab) == 1010 and is_resting())
+    wait_until("tuning then leaves it resting", lambda: weight(tab) == 1010 and is_resting(tab))
     tab.press_in(PLAY_BUTTON, SPACE)
-    wait_to_hear_on_the_left(tab, "Listen takes up the note that you tuned in the pause", 1010)
+    wait_for_note(tab, "Listen takes up the note that you tuned in the pause", 1010)
 
 
 def is_down_taken(tab):
@@ -77,8 +71,7 @@ def check_order_while_behind(tab):
       taken;
     }}""")
     expect("a page that's behind keeps the arrows once you've pressed", taken == [False, True, True, True])
-    yours = "[...document.querySelectorAll('tbody tr:has(.you) .handful')].map(cell => cell.textContent)"
-    wait_until("tuning counts in order with your presses", lambda: tab.evaluate(yours) == ["40", "32"])
+    wait_until("tuning counts in order with your presses", lambda: your_handfuls(tab) == [40, 32])
 
 
 for check in [check_hearing, check_scrolling, check_order_while_behind]:
