@@ -7,9 +7,9 @@ import time
 sys.dont_write_bytecode = True
 sys.path.insert(0, str(pathlib.Path(__file__).parent.parent / "test"))
 from hearing import Sound, is_heard
-from page import PLAY_BUTTON, SPACE, cooks, expect, opened, script
+from page import MICROPHONE, PLAY_BUTTON, SPACE, cooks, expect, opened
 
-with opened("with a microphone", script("microphone.js")) as tab:
+with opened("with a microphone", MICROPHONE) as tab:
     tab.press_in(PLAY_BUTTON, SPACE)
     start = time.monotonic()
     time.sleep(2)

@@ -3,7 +3,7 @@
 import sys
 
 sys.dont_write_bytecode = True
-from page import SPACE, expect, let_pass, opened, script, tap
+from page import HELD_CLOCK, expect, let_pass, opened, pour, tap
 
 LEAVE_ROOM = """letters => {
   localStorage.ballast = "";
@@ -16,10 +16,7 @@ LEAVE_ROOM = """letters => {
 
 def fill(tab, grams, room):
     tab.evaluate(f"({LEAVE_ROOM})({room})")
-    tab.focus("#pour")
-    tab.key_down(SPACE)
-    let_pass(tab, 4 * grams)
-    tab.key_up(SPACE)
+    pour(tab, grams)
     tap(tab, 6)
     let_pass(tab, 14_500)
 
@@ -34,7 +31,7 @@ def expect_bowls(tab, description, saved, listed, notice):
     expect(f"{description}: {found}", found == [saved, listed, notice])
 
 
-with opened("with its clock held", script("held_clock.js")) as tab:
+with opened("with its clock held", HELD_CLOCK) as tab:
     fill(tab, 31, room=0)
     fill(tab, 32, room=0)
     notice = "This browser wouldn’t save your last bowl"

@@ -4,7 +4,7 @@ import itertools
 import sys
 
 sys.dont_write_bytecode = True
-from page import PLAY_BUTTON, SPACE, cooks, expect, is_playing, let_pass, opened, script
+from page import HELD_CLOCK, PLAY_BUTTON, SPACE, cooks, expect, is_playing, let_pass, opened
 from page import wait_for_drawing, wait_until
 
 # With these, the canvases are drawn in Chromium's graphics process, even if there's no GPU.
@@ -65,7 +65,7 @@ def check_resets(tab, stage):
 
 
 def opened_on_graphics_process():
-    return opened("on a graphics process", script("held_clock.js") + CAMERA, FLAGS)
+    return opened("on a graphics process", HELD_CLOCK + CAMERA, FLAGS)
 
 
 with opened_on_graphics_process() as tab:

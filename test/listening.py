@@ -4,7 +4,8 @@ import sys
 
 sys.dont_write_bytecode = True
 from hearing import has_asked_for_sound, record
-from page import cooks, expect, opened, pour_the_largest_handful, script, tap, wait_until
+from page import CLOCKS, HELD_CLOCK, MICROPHONE, cooks, expect, opened, pour_the_largest_handful
+from page import tap, wait_until
 
 CONTROLS = """
   window.switchOriginal = () => document.querySelector("[role=switch]").click();
@@ -12,16 +13,7 @@ CONTROLS = """
   window.choose = name => names().find(button => button.textContent == name).click();
 """
 
-# Both clocks leap a year and run on, which leaves the page hours of catching up.
-FALL_BEHIND = """{
-  const year = 365 * 24 * 3600;
-  const now = performance.now.bind(performance);
-  const heard = Object.getOwnPropertyDescriptor(BaseAudioContext.prototype, "currentTime").get;
-  performance.now = () => now() + 1000 * year;
-  Object.defineProperty(microphone.context, "currentTime", { get() { return heard.call(this) + year } });
-}"""
-
-# Every load draws the same family, and time only passes when it's told to.
+# Every load draws the same family, and makes no sound.
 SAME_DRAW = """
   let drawn = 1;
   crypto.getRandomValues = array => {
@@ -30,8 +22,6 @@ SAME_DRAW = """
     return array;
   };
   delete window.AudioContext;
-  window.now = 0;
-  performance.now = () => now;
 """
 
 # Returns the book at each step, and then what's saved.
@@ -42,11 +32,12 @@ FIVE_MINUTES = """async isFussy => {
     if (isFussy) names()[step % names().length].click();
     if (isFussy && step % 3 == 0) switchOriginal();
     if (step % 60 == 20) {
-      for (let click = 0; click < 8; click++, now += 300) document.querySelector("#pour").click();
+      for (let click = 0; click < 8; click++) {
+        document.querySelector("#pour").click();
+        clocks.leapPage(300);
+      }
     }
-    now += 1700;
-    await new Promise(requestAnimationFrame);
-    await new Promise(resolve => setTimeout(resolve));
+    await clocks.letPass(1700);
     const book = names().map(button => button.closest("tr").textContent);
     seen.push([book, document.querySelector(".weight").textContent]);
   }
@@ -86,7 +77,9 @@ def check_choosing(tab):
 def check_original_while_behind(tab):
     tab.evaluate("choose('Agnes')")
     full = hold_the_first_note(tab)
-    tab.evaluate(FALL_BEHIND)
+
+    # This leaves the page hours of catching up.
+    tab.evaluate("clocks.leapBoth(365 * 24 * 3_600_000)")
     tab.evaluate("switchOriginal()")
     wait_until(
         "the original doubles Agnes's note, without waiting for the page to catch up",
@@ -95,12 +88,12 @@ def check_original_while_behind(tab):
 
 
 def five_minutes(is_fussy):
-    with opened("with a fixed draw", CONTROLS + SAME_DRAW) as tab:
+    with opened("with a fixed draw", HELD_CLOCK + CONTROLS + SAME_DRAW) as tab:
         return tab.evaluate(f"({FIVE_MINUTES})({str(is_fussy).lower()})")
 
 
 for check in [check_choosing, check_original_while_behind]:
-    with opened("with a microphone", script("microphone.js") + CONTROLS) as tab:
+    with opened("with a microphone", MICROPHONE + CLOCKS + CONTROLS) as tab:
         check(tab)
 
 seen, saved = plain = five_minutes(is_fussy=False)

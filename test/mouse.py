@@ -4,7 +4,7 @@ import random
 import sys
 
 sys.dont_write_bytecode = True
-from page import expect, is_playing, let_pass, opened, script, your_handfuls
+from page import HELD_CLOCK, expect, is_playing, let_pass, opened, your_handfuls
 
 
 def press_or_let_go(tab, button):
@@ -63,11 +63,11 @@ for other in ["right", "middle"]:
         [(other, 400), ("left", 800), ("left", 400), (other, 0)],
         [("left", 400), (other, 200), (other, 200), ("left", 0)],
     ]:
-        with opened("with its clock held", script("held_clock.js")) as tab:
+        with opened("with its clock held", HELD_CLOCK) as tab:
             check_200_grams(tab, steps)
-    with opened("with its clock held", script("held_clock.js")) as tab:
+    with opened("with its clock held", HELD_CLOCK) as tab:
         check_alone(tab, other)
 
 for seed in range(16):
-    with opened("with its clock held", script("held_clock.js")) as tab:
+    with opened("with its clock held", HELD_CLOCK) as tab:
         check_drawn_steps(tab, random.Random(seed))

@@ -4,8 +4,8 @@ import sys
 
 sys.dont_write_bytecode = True
 from hearing import wait_for_note, wait_for_rest
-from page import PLAY_BUTTON, SPACE, expect, let_pass, notices, opened, script, tap, wait_until
-from page import weight
+from page import HELD_CLOCK, MICROPHONE, PLAY_BUTTON, SPACE, expect, let_pass, notices, opened, tap
+from page import wait_until, weight
 
 LOAD_COUNTER = """{
   window.loadsEnded = 0;
@@ -15,7 +15,7 @@ LOAD_COUNTER = """{
   };
 }"""
 
-FIRST_SCRIPT = script("microphone.js") + script("held_clock.js") + LOAD_COUNTER
+FIRST_SCRIPT = MICROPHONE + HELD_CLOCK + LOAD_COUNTER
 
 
 def drop_connection(request):
@@ -43,7 +43,7 @@ def listen_after_a_rest(tab):
     tab.press_in(PLAY_BUTTON, SPACE)
 
 
-def pour(tab):
+def pour_a_pinch(tab):
     tap(tab, 1)
 
 
@@ -94,8 +94,7 @@ def check_sticking(tab):
     tab.server.fault = None
     tab.evaluate(f"""{{
       document.querySelector("{PLAY_BUTTON}").click();
-      const now = performance.now;
-      performance.now = () => now() + 2500;
+      clocks.leapPage(2500);
     }}""")
     let_pass(tab, 1)
     let_pass(tab, 2100)
@@ -112,7 +111,7 @@ def check_having_no_sound(tab):
 
 for fault, try_again, failures in [
     (drop_connection, pause_and_listen, 1),
-    (drop_connection, pour, 2),
+    (drop_connection, pour_a_pinch, 2),
     (refuse, listen_after_a_rest, 1),
     (cut_short, pause_and_listen, 3),
 ]:

@@ -19,6 +19,12 @@ def script(name):
     return pathlib.Path(__file__).with_name(name).read_text()
 
 
+# These can be added together, to make the script that runs before the page does.
+MICROPHONE = script("microphone.js")
+CLOCKS = script("clocks.js")
+HELD_CLOCK = CLOCKS + "clocks.hold();"
+
+
 @contextlib.contextmanager
 def opened(description, first_script, flags=()):
     with chromium.open_tab(os.environ["SITE"], flags) as tab:
@@ -69,13 +75,21 @@ def wait_for_drawing(tab):
 
 
 def let_pass(tab, milliseconds):
-    """Moves the clock of held_clock.js on, and waits for the page to show it."""
-    tab.evaluate(f"letPass({milliseconds})")
+    """Moves a held clock on, and waits for the page to show it."""
+    tab.evaluate(f"clocks.letPass({milliseconds})")
+
+
+def pour(tab, grams):
+    """This needs a held clock."""
+    tab.focus("#pour")
+    tab.key_down(SPACE)
+    let_pass(tab, 4 * grams)
+    tab.key_up(SPACE)
 
 
 def pour_the_largest_handful(tab):
     """After this there's only room for pinches, so the recipe doesn't depend on timing."""
-    tab.evaluate("document.querySelector('#pour').focus()")
+    tab.focus("#pour")
     tab.key_down(SPACE)
     is_your_turn = "document.querySelector('.caption').textContent.startsWith('Your handful 2')"
     wait_until("holding Space pours", lambda: tab.evaluate(is_your_turn) and weight(tab) == 1020)

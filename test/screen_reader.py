@@ -11,7 +11,7 @@ import sys
 import tempfile
 
 sys.dont_write_bytecode = True
-from page import SPACE, cooks, expect, is_playing, let_pass, opened, script, tap, wait_until
+from page import HELD_CLOCK, cooks, expect, is_playing, let_pass, opened, pour, tap, wait_until
 from page import your_handfuls
 
 MANIFEST = {
@@ -80,19 +80,12 @@ def opened_with_reader():
             f"--allowlisted-extension-id={extension_id}",
             "--force-renderer-accessibility",
         ]
-        with opened("with a screen reader", script("held_clock.js") + WATCHER, flags) as tab:
+        with opened("with a screen reader", HELD_CLOCK + WATCHER, flags) as tab:
             yield tab, Reader(tab, extension_id)
 
 
-def pour_200_grams(tab):
-    tab.focus("#pour")
-    tab.key_down(SPACE)
-    let_pass(tab, 800)
-    tab.key_up(SPACE)
-
-
 def check_tuning(tab, reader):
-    pour_200_grams(tab)
+    pour(tab, 200)
     tab.focus("[aria-keyshortcuts=ArrowUp]")
     for _ in range(4):
         reader.press_focused()
@@ -120,7 +113,7 @@ def check_every_button(tab, reader):
     """It finds them on the page, so that one that's added later is checked too."""
     tap(tab, 7)
     let_pass(tab, 15_000)
-    pour_200_grams(tab)
+    pour(tab, 200)
 
     # A recipe loads the page afresh, and your own name can't be chosen in your turn.
     names = tab.evaluate("""{

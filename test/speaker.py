@@ -9,7 +9,7 @@ import time
 
 sys.dont_write_bytecode = True
 from hearing import Sound, wait_for_note, wait_for_rest, wait_to_hear
-from page import PLAY_BUTTON, SPACE, opened, pour_the_largest_handful, script, wait_until, weight
+from page import MICROPHONE, PLAY_BUTTON, SPACE, opened, pour_the_largest_handful, wait_until, weight
 
 HOME = {"key": "Home", "code": "Home", "windowsVirtualKeyCode": 36}
 PAGE_UP = {"key": "PageUp", "code": "PageUp", "windowsVirtualKeyCode": 33}
@@ -71,7 +71,7 @@ def check_unison(tab):
 
 
 def check_page(sample_rate):
-    first_script = f"{script('microphone.js')} microphone.sampleRate = {sample_rate};"
+    first_script = f"{MICROPHONE} microphone.sampleRate = {sample_rate};"
     with opened(f"at {sample_rate} Hz", first_script) as tab:
         check_pouring(tab)
         check_pausing(tab)

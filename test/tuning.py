@@ -3,10 +3,9 @@
 import sys
 
 sys.dont_write_bytecode = True
-import catching_up
-from hearing import has_asked_for_sound, is_resting, wait_for_note, wait_for_rest
-from page import DOWN, PLAY_BUTTON, SPACE, UP, expect, opened, pour_the_largest_handful, script
-from page import tap, wait_until, weight, your_handfuls
+from hearing import has_asked_for_sound, is_resting, start_the_choir, wait_for_note, wait_for_rest
+from page import CLOCKS, DOWN, MICROPHONE, PLAY_BUTTON, SPACE, UP, expect, opened
+from page import pour_the_largest_handful, tap, wait_until, weight, your_handfuls
 
 SHIFT = {"modifiers": 8}
 
@@ -49,15 +48,15 @@ def check_scrolling(tab):
 
 
 def check_order_while_behind(tab):
-    catching_up.listen(tab)
+    start_the_choir(tab)
 
     # The first Up comes before your turn, and the second while the flour is falling.
-    taken = tab.evaluate(f"""{{
-      ({catching_up.STICK_UNTIL})(14 * 290 + 1);
+    taken = tab.evaluate("""{
+      clocks.stickUntil(14_000 * 290 + 1000);
       const pour = document.querySelector("#pour");
       const more = document.querySelectorAll(".tuning button")[1];
       const up = shiftKey => !pour.dispatchEvent(
-        new KeyboardEvent("keydown", {{ key: "ArrowUp", shiftKey, bubbles: true, cancelable: true }}),
+        new KeyboardEvent("keydown", { key: "ArrowUp", shiftKey, bubbles: true, cancelable: true }),
       );
       const taken = [up()];
       pour.click();
@@ -69,11 +68,11 @@ def check_order_while_behind(tab):
       more.click();
       taken.push(up());
       taken;
-    }}""")
+    }""")
     expect("a page that's behind keeps the arrows once you've pressed", taken == [False, True, True, True])
     wait_until("tuning counts in order with your presses", lambda: your_handfuls(tab) == [40, 32])
 
 
 for check in [check_hearing, check_scrolling, check_order_while_behind]:
-    with opened("with a microphone", script("microphone.js") + WATCH_KEYS) as tab:
+    with opened("with a microphone", MICROPHONE + CLOCKS + WATCH_KEYS) as tab:
         check(tab)
