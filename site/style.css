@@ -47,6 +47,33 @@ h1 em { color: var(--gold) }
 
 @keyframes appear { from { opacity: 0 } }
 
+/* Several files draw buttons and key caps, and their own sheets build on these. */
+:where(main) button {
+  height: 3rem;
+  border: 1px solid rgb(236 200 115 / 0.4);
+  border-radius: 1.5rem;
+  background: rgb(244 236 220 / 0.04);
+  color: var(--flour);
+  font-size: 1.1rem;
+  transition: background 0.2s, box-shadow 0.2s;
+}
+
+:where(main) button:hover { background: rgb(244 236 220 / 0.12) }
+:where(main) button.inviting { background: var(--gold); color: var(--night) }
+:where(main) button.inviting:hover { background: #f6da94 }
+
+:where(main) kbd {
+  padding: 0.1rem 0.6rem;
+  border: 1px solid;
+  background: none;
+  box-shadow: none;
+  color: inherit;
+  font: 0.8rem var(--font-sans);
+  opacity: 0.75;
+}
+
+@media (hover: none) { :where(main) kbd { display: none } }
+
 main > * { z-index: 1 }
 
 .rose {

@@ -1,4 +1,6 @@
+import ./bare_clicks
 import ./controls { Controls }
+import ./keys
 import ./listening_controls { ListeningControls }
 import ./performance
 import ./story
@@ -9,17 +11,9 @@ import ./your_recipes { YourRecipes }
 view Page() {
   <main
     class="dark"
-    on.keydown={
-      if event.key == " " { controls.hold_key(event, :space_bar) }
-      if event.key == "ArrowUp" { controls.tune_by_key(event, 1) }
-      if event.key == "ArrowDown" { controls.tune_by_key(event, -1) }
-      if event.key == "Escape" { performance.hear_everyone() }
-    }
-    on.keyup={
-      if event.key == " " { controls.let_go(:space_bar) }
-      if event.key == "Enter" { controls.let_go(:enter_key) }
-    }
-    on.pointerup={controls.expect_click(event)}
+    on.keydown={keys.down_on_page(event)}
+    on.keyup={keys.up_on_page(event)}
+    on.pointerup={bare_clicks.pointer_left(event)}
   >
     <header>
       <h1>"Seven Handfuls " <em>"of"</em> " Flour"</h1>

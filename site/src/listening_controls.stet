@@ -1,5 +1,5 @@
 // The switch for the original, and the line that says who's singled out.
-import ./controls { Button }
+import ./buttons { Button }
 import ./performance
 import ./story
 

@@ -2,7 +2,7 @@
 import fields
 import extra/data_table
 import ./bowl { handful_count }
-import ./controls { Button }
+import ./buttons { Button }
 import ./fading
 import ./family { Cook }
 import ./listening

@@ -1,7 +1,7 @@
 // The list of the bowls that you've filled.
 import browser
 import ./bowl { Recipe }
-import ./controls { Button }
+import ./buttons { Button }
 import ./link
 import ./performance
 import ./rose/rings

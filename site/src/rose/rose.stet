@@ -1,6 +1,6 @@
 // The round stained-glass window.
 import browser
-import ../controls
+import ../buttons { ClickablePicture }
 import ../listening { Listening }
 import ../performance
 import ../round { Round }
@@ -19,12 +19,7 @@ var was_wiped = false
 
 pub view RoseWindow() {
   // The rows of the book do the same for a keyboard or a screen reader.
-  <div
-    class="rose"
-    role="presentation"
-    on.mousedown={controls.note_press(event)}
-    on.click={choose_ring(event)}
-  >
+  <ClickablePicture class="rose" on.press={choose_ring(value)}>
     <canvas id="glow" width="200" height="200" aria-hidden="true"></canvas>
     <canvas id="glazing" hidden></canvas>
     <canvas
@@ -34,11 +29,10 @@ pub view RoseWindow() {
       on.mount={await animate(element)}
     ></canvas>
     <p class="weight">"{performance.parts[0].voice.level} g"</p>
-  </div>
+  </ClickablePicture>
 }
 
 fn choose_ring(event: PointerEvent) {
-  controls.return_to_pouring(event)
   from_middle = (event.x - event.width / 2.0).hypot(event.y - event.height / 2.0)
   radius = from_middle * shapes.size / F64(document.element("canvas#glass").client_width)
   ring = rings.ring_at(rings.rings_of(performance.parts), radius) else return

@@ -228,6 +228,15 @@ test "a touch beside the button isn't taken for a bare click, if a phone gives i
   expect tab.is_visible("Listen")
 }
 
+test "a bare click takes hold straight after a click on a button or the window" {
+  set_time_limit(120s)
+  tab = sparingly(opened())
+  tab.click(each("Sing the original", css("#glass")))
+  bare_click(tab)
+  wait(1s)
+  expect weight(tab) == "250 g"
+}
+
 test "the whole page can be worked by bare clicks" {
   set_time_limit(120s)
   tab = sparingly(opened())
