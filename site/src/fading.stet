@@ -1,17 +1,22 @@
 // How a voice dies away. Times here, and in all of the rules, are in milliseconds.
 
 pub const lifetime = 140_000
-pub const full_loudness = 1_000_000
 
 // How long a cook has been singing.
 pub type Age = Int where 0 <= it <= lifetime
 
-// In millionths.
-pub type Share = Int where 0 <= it <= full_loudness
+// Some or all of anything, in millionths.
+pub type Share = Int where 0 <= it <= whole
 
-pub fn fraction(share: Share) -> F64 { F64(share) / F64(full_loudness) }
+pub const whole = 1_000_000
 
-// The curve flattens as it nears silence, so the end of a voice is the hardest part to notice.
+// The loudness of a full voice.
+const full_loudness = whole
+
+pub fn fraction(share: Share) -> F64 { F64(share) / F64(whole) }
+
+// A cook's usual loudness. The curve flattens as it nears silence, so the end of a voice is the
+// hardest part to notice.
 pub fn loudness(age: Age) -> Int {
   claim 0 <= result <= full_loudness
   claim if age == 0 { result == full_loudness }
@@ -58,6 +63,6 @@ pub fn share_beside(age: Age) -> Share {
   claim if age <= 126_000 { result == 100_000 }
   claim if age >= 126_000 { (14 * result - 1_400_000 - 900 * (age - 126_000)).abs() < 14 }
 
-  tenth = full_loudness / 10
-  full_loudness - (full_loudness - tenth) * min(lifetime - age, 14_000) / 14_000
+  tenth = whole / 10
+  whole - (whole - tenth) * min(lifetime - age, 14_000) / 14_000
 }

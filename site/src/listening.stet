@@ -1,6 +1,6 @@
 // How the listener has chosen to hear the round. It only ever reads a round, so it can't change the
 // family.
-import ./fading { Share, full_loudness }
+import ./fading { Share, whole }
 import ./family { Cook }
 import ./part { Part }
 import ./round { Round }
@@ -16,7 +16,7 @@ type Progress = Int where 0 <= it <= change_time
 pub type Listening {
   chosen: Int? = none,
   since_choosing: Progress = change_time,
-  earlier_share: Share = full_loudness,
+  earlier_share: Share = whole,
   earlier_prominence: Map<Int, Share> = Map(),
   pub readonly sings_original: Bool = false,
   original_growth: Progress = 0,
@@ -158,29 +158,29 @@ pub fn Listening.original_part(self, round: Round) -> Part {
     result.strength == if @sings_original { 1_000_000 } else { 0 }
   }
 
-  Part { voice: Voice.original(round.author.recipe, round.time), strength: @original_strength() }
+  Part { voice: Voice.original(round.studs(), round.time), strength: @original_strength() }
 }
 
 fn Listening.cooks_part(self, voice: Voice, share: Share) -> Part {
   prominence = @prominence(voice.generation)
-  lowered = fading.loudness(voice.age) * share / full_loudness
+  lowered = fading.loudness(voice.age) * share / whole
   Part { voice, strength: mix(lowered, fading.chosen_loudness(voice.age), prominence), prominence }
 }
 
 // How much of her usual strength a cook has, if she isn't singled out.
 fn Listening.share_for_others(self, round: Round) -> Share {
-  share = @singled_out(round).map(cook => fading.share_beside(cook.age)) else full_loudness
+  share = @singled_out(round).map(cook => fading.share_beside(cook.age)) else whole
   mix(@earlier_share, share, share_of(@since_choosing))
 }
 
 fn Listening.prominence(self, generation: Int) -> Share {
   earlier = @earlier_prominence.get(generation) else 0
-  mix(earlier, if @chosen == generation { full_loudness } else { 0 }, share_of(@since_choosing))
+  mix(earlier, if @chosen == generation { whole } else { 0 }, share_of(@since_choosing))
 }
 
-fn share_of(progress: Progress) -> Share { progress * (full_loudness / change_time) }
+fn share_of(progress: Progress) -> Share { progress * (whole / change_time) }
 
-fn mix(from: Share, to: Share, part: Share) -> Share { from + (to - from) * part / full_loudness }
+fn mix(from: Share, to: Share, part: Share) -> Share { from + (to - from) * part / whole }
 
 // How strongly a member of the family sings, except during a change.
 spec fn Listening.settled_strength(self, cook: Cook, round: Round) -> Int {
@@ -192,8 +192,9 @@ spec fn Listening.settled_share(self, round: Round) -> Int {
   if @singled_out(round) is some(chosen) { fading.share_beside(chosen.age) } else { 1_000_000 }
 }
 
-// Left alone for a millisecond, no member of the family loses more than 1.5% of a full voice a
-// second, and she only goes once she's silent. That holds as the chosen cook goes, too.
+// This is about the strength that you hear, whoever is singled out. Left alone for a millisecond,
+// no member of the family loses more than 1.5% of a full voice a second, and she only goes once
+// she's silent. That holds as the chosen cook goes, too.
 pub proof fn never_caught_leaving(listening: Listening, before: Round, after: Round, cook: Cook) {
   require after.family.is_a_moment_after(before.family) and before.family.cooks.has(cook)
 

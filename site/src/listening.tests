@@ -64,7 +64,7 @@ test "she falls evenly from 70 seconds, and the others come back over her last f
     parts = sitting.parts()
     expect sitting.strengths().last() == hers
     for part in parts[..parts.size - 1] {
-      expect (part.loudness() / part.voice.loudness()).is_near(theirs, 0.001)
+      expect (part.heard_loudness() / part.voice.usual_loudness()).is_near(theirs, 0.001)
     }
   }
 

@@ -24,7 +24,7 @@ pub view ListeningControls() {
       if performance.singled_out is some(cook) {
         <strong>{cook.name()}</strong>
         ", singled out. Cents from the gold studs: "
-        <span class="drift">{story.drift(cook.recipe, performance.round.author.recipe)}</span>
+        <span class="drift">{story.drift(cook.recipe, performance.round.studs())}</span>
       } else {
         "Nobody is singled out. To hear one cook above the others, choose her ring or her row."
       }

@@ -8,8 +8,8 @@ pub data Part { voice: Voice, strength: Share, prominence: Share = 0 }
 
 pub fn Part.usual(voice: Voice) -> Part { Part { voice, strength: fading.loudness(voice.age) } }
 
-// From 0 to 1.
-pub fn Part.loudness(self) -> F64 {
+// Her strength, from 0 to 1. Singling out a cook makes this differ from her voice's usual loudness.
+pub fn Part.heard_loudness(self) -> F64 {
   claim (1e6 * result - F64(@strength)).abs() <= 1e-6
   claim if @strength == 0 { result == 0.0 }
 

@@ -13,7 +13,7 @@ const first_recipe: Recipe = bowl.recipe_of([204, 112, 182, 204, 182, 134])
 
 pub type Round {
   pub readonly family: Family,
-  // The last cook who made up a recipe of her own, which the others are trying to remember.
+  // The last cook who made up a recipe of her own. That's the one on the gold studs.
   pub readonly author: Cook,
   pub readonly bowls_finished: Size = 0,
   pub readonly time: Time = 0,
@@ -44,6 +44,9 @@ pub fn Round.new(seed: Int, gift: Recipe? = none, yours: [Recipe] = []) -> Round
 
   Round { family: Family(founder), author: founder, rng: random.new(seed) }
 }
+
+// The recipe on the gold studs, which the family is trying to remember.
+pub fn Round.studs(self) -> Recipe { @author.recipe }
 
 // The youngest comes first.
 pub fn Round.voices(self) -> List<Voice> {
@@ -104,7 +107,7 @@ spec fn Round.continues_turn_of(self, earlier: Round) -> Bool {
 
 // Whether the listener's own handful is falling, or will be when the next bowl begins.
 pub fn Round.is_held(self) -> Bool {
-  @is_listener_next or (@turn is some(turn) and turn.is_pouring and not turn.is_guided)
+  @is_listener_next or (@turn is some(turn) and turn.is_pouring and not turn.has_old_hand)
 }
 
 pub fn Round.press(edit self) {
@@ -131,7 +134,7 @@ pub fn Round.release(edit self) {
   claim not @is_listener_next and (@turn is none) == (old @turn is none)
 
   // If she was pouring, the pane that she saw is the handful that she keeps, or else a pinch.
-  claim if old @turn is some(before) and before.is_pouring and not before.is_guided {
+  claim if old @turn is some(before) and before.is_pouring and not before.has_old_hand {
     @turn is some(turn) and turn.bowl.handfuls == before.bowl.handfuls + [max(before.falling(), 30)]
   }
 
@@ -221,7 +224,7 @@ pub fn Round.tick(edit self) {
     == if is_new_bowl { old @is_listener_next } else { old @turn is not none }
 
   // Otherwise a granddaughter sings next, with a slightly different recipe from the last one
-  // poured. She never gets the author's right either, however long ago that fell silent.
+  // poured. She never gets the studs' right either, however long ago their author fell silent.
   claim if is_new_bowl and @turn is none {
     child = @family.youngest()
     taught = (old self).leader().recipe
@@ -323,7 +326,7 @@ fn Round.pass_down(edit self) {
     @is_listener_next = false
   } else {
     @turn = none
-    others = @family.cooks.map(cook => cook.recipe) + [@author.recipe]
+    others = @family.cooks.map(cook => cook.recipe) + [@studs()]
     @family.welcome(Cook { generation, recipe: learning.learn(teacher.recipe, others, edit @rng) })
   }
 }

@@ -79,7 +79,7 @@ fn signed(cents: Int) -> Text {
 
 fn closing(round: Round, sings_original: Bool) -> Caption {
   voices = round.voices()
-  heard = voices.count(voice => voice.loudness() > 0.0) + (if sings_original { 1 } else { 0 })
+  heard = voices.count(voice => voice.usual_loudness() > 0.0) + (if sings_original { 1 } else { 0 })
   missing = voices[0].handfuls[handful_count - 1]
   cook = round.turn?.cook() else round.family.youngest()
   who = if cook.who == :you { "You make" } else { "{cook.name()} makes" }
@@ -101,7 +101,7 @@ fn instructions(turn: Turn) -> Caption {
 
   // A pinch in a bowl that's nearly full can't go either way.
   can_tune = turn.can_tune(-1) or turn.can_tune(1)
-  text = if turn.is_guided {
+  text = if turn.has_old_hand {
     "An old hand has closed over yours, to finish the bowl. Hold to take over again."
   } else if turn.bowl.handfuls_left() == 1 {
     "Press once more. You’ll judge this one by feel, and it will come out right."

@@ -5,9 +5,10 @@ import ./family { Cook }
 
 const time_per_gram = 4
 
-// If she walks away, a ghost guides her hand, so that no bowl is ever left unfinished.
+// If she walks away, an old hand closes over hers, so that no bowl is ever left unfinished. It
+// waits patiently before its first handful, and only rests before each of the others.
 const patience = 8000
-const guided_patience = 800
+const old_hand_rest = 800
 
 // Once her ring has grown, she fades no further until her turn is over, however long she takes.
 const oldest_age = 1200
@@ -16,7 +17,7 @@ pub type Turn {
   pub readonly generation: Int,
   pub readonly bowl: Bowl = Bowl(),
   pub readonly is_pouring: Bool = true,
-  pub readonly is_guided: Bool = false,
+  pub readonly has_old_hand: Bool = false,
   pub readonly age: Age = 0,
   // This is the time since the flour last started or stopped, or was tuned.
   elapsed: Int = 0,
@@ -27,7 +28,7 @@ pub type Turn {
 // A turn begins with its first handful falling.
 pub fn Turn.new(generation: Int) -> Turn {
   claim result.bowl.handfuls.is_empty() and result.is_pouring and result.falling() == 0
-  claim result.generation == generation and result.age == 0 and not result.is_guided
+  claim result.generation == generation and result.age == 0 and not result.has_old_hand
 
   Turn { generation }
 }
@@ -58,34 +59,34 @@ pub fn Turn.press(edit self) {
   }
 
   // Flour starts to fall, or goes on falling, from her own hand.
-  claim @is_pouring == (@bowl.handfuls.size < 6) and not @is_guided
+  claim @is_pouring == (@bowl.handfuls.size < 6) and not @has_old_hand
   claim if @is_pouring {
     @falling() == if old @is_pouring { old @falling() } else { 0 }
   }
 
-  @is_guided = false
+  @has_old_hand = false
   @start_handful()
 }
 
 pub fn Turn.release(edit self) {
   // Letting go keeps her handfuls, and adds what has fallen, or a pinch if that's more.
-  claim if old @is_pouring and not old @is_guided {
+  claim if old @is_pouring and not old @has_old_hand {
     @bowl.handfuls == old @bowl.handfuls + [max(old @falling(), 30)] and not @is_pouring
   } else {
     self == old self
   }
 
-  if @is_pouring and not @is_guided { @finish_handful() }
+  if @is_pouring and not @has_old_hand { @finish_handful() }
 }
 
-// She has poured a handful herself, and neither she nor the ghost has begun another.
+// She has poured a handful herself, and neither she nor the old hand has begun another.
 pub spec fn Turn.is_resting(self) -> Bool {
-  1 <= @bowl.handfuls.size <= 6 and not @is_pouring and not @is_guided
+  1 <= @bowl.handfuls.size <= 6 and not @is_pouring and not @has_old_hand
 }
 
 // Whether tuning by that much would change anything.
 pub fn Turn.can_tune(self, grams: Int) -> Bool {
-  not @is_pouring and not @is_guided and @bowl.leeway(grams) != 0
+  not @is_pouring and not @has_old_hand and @bowl.leeway(grams) != 0
 }
 
 pub fn Turn.tune(edit self, grams: Int) {
@@ -117,8 +118,8 @@ pub fn Turn.tick(edit self) {
   @elapsed += 1
   if @is_pouring {
     if @falling() >= @enough() { @finish_handful() }
-  } else if @elapsed >= (if @is_guided { guided_patience } else { patience }) {
-    @is_guided = true
+  } else if @elapsed >= (if @has_old_hand { old_hand_rest } else { patience }) {
+    @has_old_hand = true
     @start_handful()
   }
 }
@@ -129,12 +130,12 @@ pub spec fn Turn.time_to_fill(self) -> Int {
 
   // Each handful may stop partway through a gram.
   pouring = time_per_gram * (bowl.full_weight - @bowl.weight() + @bowl.handfuls_left())
-  resting = guided_patience * (bowl.handful_count - @begun())
-  before_help = if @is_guided { 0 } else { patience - guided_patience }
+  resting = old_hand_rest * (bowl.handful_count - @begun())
+  before_help = if @has_old_hand { 0 } else { patience - old_hand_rest }
   longest_step = if @is_pouring {
     time_per_gram * @bowl.room()
   } else {
-    before_help + guided_patience
+    before_help + old_hand_rest
   }
 
   pouring + resting + before_help - min(@elapsed, longest_step - 1)
@@ -142,7 +143,7 @@ pub spec fn Turn.time_to_fill(self) -> Int {
 
 // The weight at which the flour stops by itself.
 fn Turn.enough(self) -> Int {
-  if @is_guided {
+  if @has_old_hand {
     (bowl.full_weight - @bowl.weight()) / @bowl.handfuls_left()
   } else {
     @bowl.room()

@@ -24,12 +24,12 @@ test "an abandoned bowl is finished in even handfuls" {
   var turn = Turn(2)
   turn.pour(1200)
   turn.wait(7999)
-  expect not turn.is_guided
+  expect not turn.has_old_hand
   turn.wait(8000)
   expect turn.bowl.handfuls == [300, 150, 150, 150, 150, 150, 150]
 }
 
-test "she can take her hand back from the ghost" {
+test "she can take over again from the old hand" {
   var turn = Turn(2)
   turn.pour(1200)
   turn.wait(8400)
@@ -66,12 +66,12 @@ test "a change starts her eight seconds afresh, but a press that changes nothing
   }
 
   turn.wait(999)
-  expect turn.bowl.handfuls == [30] and not turn.is_guided
+  expect turn.bowl.handfuls == [30] and not turn.has_old_hand
   turn.wait(1)
-  expect turn.is_guided
+  expect turn.has_old_hand
 }
 
-test "nothing is tuned while flour falls, or after the ghost's hand until she has poured again" {
+test "nothing is tuned while flour falls, or after the old hand until she has poured again" {
   var turn = Turn(2)
   turn.pour(1200)
   turn.press()
@@ -79,7 +79,7 @@ test "nothing is tuned while flour falls, or after the ghost's hand until she ha
   turn.tune(1)
   turn.pour(300)
 
-  // The ghost's handful falls for 600 milliseconds, and it then rests for 800.
+  // The old hand's handful falls for 600 milliseconds, and it then rests for 800.
   for time in [8300, 600] {
     turn.wait(time)
     turn.tune(1)

@@ -1,4 +1,5 @@
-// What one cook is doing at one moment. The sound and the window are both made from this.
+// What one cook is singing at one moment, however the listener has chosen to hear her. A `Part`
+// adds that.
 import ./bowl { Recipe }
 import ./fading { Age }
 import ./family { Cook }
@@ -116,18 +117,20 @@ pub fn Voice.panes(self) -> List<Pane> {
 // Where the first `count` panes end.
 spec fn edge(handfuls: [Int], count: Int) -> Int { handfuls[..count].sum() }
 
-// From 0 to 1.
-pub fn Voice.loudness(self) -> F64 {
+// What her age alone gives her, from 0 to 1. She's heard at this if nobody is singled out.
+pub fn Voice.usual_loudness(self) -> F64 {
   claim 0.0 <= result <= 1.0
   claim (1e6 * result - F64(fading.loudness(@age))).abs() <= 1e-6
   claim if fading.loudness(@age) == 0 { result == 0.0 }
 
-  F64(fading.loudness(@age)) / F64(fading.full_loudness)
+  fading.fraction(fading.loudness(@age))
 }
 
-// The loudness that the sound is given never jumps, whatever else she does in that millisecond.
-pub proof fn never_caught_leaving(before: Voice, after: Voice) {
+// The sound takes her brightness, her drift to one side and the size of the crowd from her usual
+// loudness, so that mustn't rise or jump either. What you hear her at is covered by
+// `listening.never_caught_leaving`.
+pub proof fn usual_loudness_falls_gradually(before: Voice, after: Voice) {
   require after.age == fading.older(before.age)
 
-  claim -1e-9 <= before.loudness() - after.loudness() <= 0.000_015 + 1e-9
+  claim -1e-9 <= before.usual_loudness() - after.usual_loudness() <= 0.000_015 + 1e-9
 }

@@ -88,7 +88,7 @@ pub fn Choir.fill(edit self, edit block: [F32]) {
   block.fill(0.0)
   @sing(parts, blend, edit block)
 
-  pouring = parts.sum(part => if part.voice.is_pouring { part.loudness() } else { 0.0 })
+  pouring = parts.sum(part => if part.voice.is_pouring { part.heard_loudness() } else { 0.0 })
   @hiss.pour(0.9 * pouring.sqrt() * blend.gain, seconds, edit block)
 }
 
@@ -114,7 +114,7 @@ fn Choir.parts(self) -> List<Part> {
 // The cooks count at their usual strengths, since those who are lowered may come back at any
 // moment.
 fn crowd_in(parts: [Part]) -> F64 {
-  parts.sum(part => if part.voice.is_original() { 0.0 } else { part.voice.loudness() })
+  parts.sum(part => if part.voice.is_original() { 0.0 } else { part.voice.usual_loudness() })
 }
 
 fn gain_for_crowd(crowd: F64) -> F64 { largest_crowd / max(crowd, largest_crowd) }

@@ -117,7 +117,8 @@ test "the original is heard in the middle as a full voice, and lands with ten co
   choir.sing_on(9200)
   unison = choir.record(1000, channel)
   expect choir.parts().size == 11 and is_pure_octave(unison)
-  expect strength(unison, 1200).is_near(0.13 * choir.parts().sum(part => part.loudness()), 0.005)
+  expect strength(unison, 1200)
+    .is_near(0.13 * choir.parts().sum(part => part.heard_loudness()), 0.005)
 }
 
 test "the original comes and goes without a click, and leaves the music as it was" {

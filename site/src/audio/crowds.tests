@@ -57,7 +57,7 @@ test "nobody is missing from the unison of any crowd that you can gather" {
   var round = crowded_round(each(0..=15))
   heard_in_all = share_heard(round, 12_000, 1200)
   round.advance(12_000)
-  expect heard_in_all.is_near(round.voices().sum(voice => voice.loudness()), 0.001)
+  expect heard_in_all.is_near(round.voices().sum(voice => voice.usual_loudness()), 0.001)
 }
 
 // Pouring beside every granddaughter gathers 29 voices, so this goes beyond any real crowd.
@@ -78,7 +78,7 @@ test "every voice in a crowd of any size is heard at her own loudness, in both e
   for channel in [Channel.left, :right] {
     samples = tapered(channel.of(block))
     for voice in voices {
-      expect strength(samples, voice.level).is_near(voice.loudness(), 0.002)
+      expect strength(samples, voice.level).is_near(voice.usual_loudness(), 0.002)
     }
   }
 }

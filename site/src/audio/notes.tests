@@ -44,7 +44,7 @@ test "the whole choir lands on one pure tone, and nobody cancels anybody" {
   samples = choir.record(1000, channel)
   expect is_pure_octave(samples)
 
-  loudness = choir.round().voices().sum(voice => voice.loudness())
+  loudness = choir.round().voices().sum(voice => voice.usual_loudness())
   expect strength(samples, 1200).is_near(0.13 * loudness, 0.01)
 }
 

@@ -56,7 +56,7 @@ pub fn Tone.sing(edit self, part: Part, leading_phase: F64, blend: Blend, edit b
 fn Tone.follow(edit self, part: Part, blend: Blend) {
   voice = part.voice
   @cents = approach(@cents, F64(voice.level), blend.seconds / glide)
-  @gain = approach(@gain, part.loudness() * blend.gain, blend.seconds / swell)
+  @gain = approach(@gain, part.heard_loudness() * blend.gain, blend.seconds / swell)
   @prominence = approach(@prominence, fading.fraction(part.prominence), blend.seconds / swell)
 
   // The glass rings a little as a handful lands.
@@ -66,7 +66,7 @@ fn Tone.follow(edit self, part: Part, blend: Blend) {
 
   // A voice darkens with age, but not by being lowered. It loses its overtones altogether in the
   // unison.
-  vigor = max(voice.loudness(), part.loudness())
+  vigor = max(voice.usual_loudness(), part.heard_loudness())
   brightness = (0.35 + 0.65 * vigor) * (0.7 + @chime) * (1.0 - blend.unison)
   @brightness = approach(@brightness, brightness, blend.seconds / glide)
 }
@@ -80,7 +80,7 @@ fn Tone.nudge(self, leading_phase: F64, seconds: F64) -> F64 {
 // A cook starts in the middle, and drifts off to one side as she fades, unless she's singled out.
 fn seat(voice: Voice) -> F64 {
   side = if voice.generation % 2 == 0 { 0.75 } else { -0.75 }
-  side * (1.0 - voice.loudness()).sqrt()
+  side * (1.0 - voice.usual_loudness()).sqrt()
 }
 
 // A sine with some of its second, third, fourth and sixth harmonics.

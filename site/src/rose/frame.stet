@@ -11,8 +11,8 @@ const width = 46.0
 const usual_type_size = 24.0
 const least_type_pixels = 11.5
 
-// `original` is the recipe that's being handed down. Gold studs mark where its notes were.
-pub fn paint_frame(pen: Pen, outermost: Ring, original: Recipe) {
+// A gold stud marks each note of `studs`, which is the recipe that's being handed down.
+pub fn paint_frame(pen: Pen, outermost: Ring, studs: Recipe) {
   edge = outermost.outer
   circle(pen, center, edge + width + 6.0)
   fill(pen, "#110e19")
@@ -24,7 +24,7 @@ pub fn paint_frame(pen: Pen, outermost: Ring, original: Recipe) {
   stroke(pen, "#6b5a3c", 1.5)
 
   for count in 1..=bowl.handful_count {
-    circle(pen, polar(edge + width, angle_of(original.level_after(count))), 7.0)
+    circle(pen, polar(edge + width, angle_of(studs.level_after(count))), 7.0)
     fill(pen, shapes.gold)
     stroke(pen, lead, 3.0)
   }

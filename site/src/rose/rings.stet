@@ -60,14 +60,14 @@ pub fn ring_at(all_rings: [Ring], radius: F64) -> Ring? {
 // the start.
 fn usual_thickness(part: Part) -> F64 {
   voice = part.voice
-  if voice.is_original() { return part.loudness() }
+  if voice.is_original() { return part.heard_loudness() }
   grown = if voice.generation == 1 { 1.0 } else { score.ease(voice.age, growing_time) }
   grown * youth(voice).pow(0.8)
 }
 
 // A chosen cook is heard when age or a crowd would have left her ring too thin to read.
 fn thickness(part: Part, usual_total: F64) -> F64 {
-  share = fading.fraction(part.prominence) * min(1.5 * part.loudness(), thinnest_chosen)
+  share = fading.fraction(part.prominence) * min(1.5 * part.heard_loudness(), thinnest_chosen)
   max(usual_thickness(part), share * usual_total)
 }
 

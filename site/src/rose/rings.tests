@@ -44,7 +44,7 @@ test "a chosen cook's ring can be read while she's heard, and no ring jumps as i
     parts = listening.parts(round)
     (was, ring) = (before[before.size - 1], rings_of(parts)[parts.size - 1])
     expect ring.voice.generation == 1 and ring.outer.is_near(was.outer, 1.0)
-    if parts[parts.size - 1].loudness() > 0.05 { expect ring.outer - ring.inner > 18.0 }
+    if parts[parts.size - 1].heard_loudness() > 0.05 { expect ring.outer - ring.inner > 18.0 }
   }
 }
 

@@ -74,7 +74,7 @@ fn paint(pen: Pen, wall: Pen, edit glazing: Glazing, round: Round, listening: Li
   sunlight.paint_glow(wall, outermost, round.time)
 
   shapes.clear(pen)
-  frame.paint_frame(pen, outermost, round.author.recipe)
+  frame.paint_frame(pen, outermost, round.studs())
   glazing.paint(pen, all_rings)
   for place, ring in all_rings {
     // The original has no age, so it shares the daylight of the cook beside it.
