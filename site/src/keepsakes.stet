@@ -34,8 +34,19 @@ pub fn Keepsakes.add(edit self, recipe: Recipe) {
   @recipes.insert(0, recipe)
 }
 
-pub fn Keepsakes.remove(edit self, recipe: Recipe) {
-  if @recipes.find(recipe) is some(place) { @recipes.remove(place) }
+// Shortens a list that there's no room to save. Its top bowl is the new one, and any other that
+// isn't in `saved` is late. The oldest of those has to wait. This returns false if there are none.
+pub fn Keepsakes.leave_out_late_bowl(edit self, saved: Keepsakes) -> Bool {
+  claim @recipes.size == old @recipes.size - (if result { 1 } else { 0 })
+
+  // Neither the new bowl nor one that's already saved ever makes way.
+  claim @recipes.first() == (old @recipes).first()
+  claim every kept in old @recipes { @recipes.has(kept) or not saved.recipes.has(kept) }
+
+  place = @recipes.find_last_where(recipe => not saved.recipes.has(recipe)) else return false
+  if place == 0 { return false }
+  @recipes.remove(place)
+  true
 }
 
 // This list, once the first `count` of another have been added, oldest first.
@@ -59,29 +70,29 @@ fn Keepsakes.topped_with(self, other: Keepsakes, count: Int) -> Keepsakes {
   topped
 }
 
-// A list that a tab couldn't save, and the one that was saved at the time.
-pub data Unsaved { listed: Keepsakes, saved: Keepsakes }
+// The list that a tab wanted to save, and the one that it found in storage afterwards.
+pub data FailedSave { wanted: Keepsakes, found: Keepsakes }
 
 // What other tabs have saved since then is newer, so it goes on top.
-pub fn Unsaved.merged_with(self, saved_now: Keepsakes) -> Keepsakes {
+pub fn FailedSave.merged_with(self, saved_now: Keepsakes) -> Keepsakes {
   // No bowl that another tab has saved meanwhile is lost, or even moved down.
   claim every place, recipe in saved_now.recipes {
-    @saved.recipes.has(recipe) or result.recipes.get(place) == recipe
+    @found.recipes.has(recipe) or result.recipes.get(place) == recipe
   }
 
   // One of this tab's only goes from a full list. Nothing else comes in.
-  claim every recipe in @listed.recipes { result.recipes.has(recipe) or result.recipes.size == 10 }
+  claim every recipe in @wanted.recipes { result.recipes.has(recipe) or result.recipes.size == 10 }
   claim every recipe in result.recipes {
-    @listed.recipes.has(recipe) or saved_now.recipes.has(recipe)
+    @wanted.recipes.has(recipe) or saved_now.recipes.has(recipe)
   }
 
   // Other tabs added the fewest recipes that would have made the saved list what it is now.
   var count = 0
-  while count < saved_now.recipes.size and @saved.topped_with(saved_now, count) != saved_now {
+  while count < saved_now.recipes.size and @found.topped_with(saved_now, count) != saved_now {
     count += 1
   }
 
-  @listed.topped_with(saved_now, count)
+  @wanted.topped_with(saved_now, count)
 }
 
 // Each recipe has a line, so that damage to one doesn't cost the others.

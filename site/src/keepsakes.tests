@@ -59,16 +59,27 @@ test "late bowls go where they'd be if they had been saved at once" (
   since: List<Grams>,
 ) {
   (saved, saved_now) = (filled_in_turn(earlier), filled_in_turn(earlier + since))
-  unsaved = Unsaved { listed: filled_in_turn(earlier + late), saved }
+  failure = FailedSave { wanted: filled_in_turn(earlier + late), found: saved }
 
   // A bowl that was filled again can't be noticed, if what's saved would be the same without that.
   var unseen = since.size
   while filled_in_turn(earlier + since[unseen..]) != saved_now { unseen -= 1 }
-  expect unsaved.merged_with(saved_now) == filled_in_turn(earlier + late + since[unseen..])
+  expect failure.merged_with(saved_now) == filled_in_turn(earlier + late + since[unseen..])
 }
 
 test "a bowl that another tab filled again is newer than a late one, even in tenth place" {
-  unsaved = Unsaved { listed: filled_in_turn([103, 104, 113]), saved: filled_in_turn([103, 104]) }
+  failure = FailedSave {
+    wanted: filled_in_turn([103, 104, 113]),
+    found: filled_in_turn([103, 104]),
+  }
+
   saved_now = filled_in_turn([103, 104, 103, 102, 109, 106, 110, 107, 101, 105, 108, 100])
-  expect unsaved.merged_with(saved_now) == saved_now
+  expect failure.merged_with(saved_now) == saved_now
+}
+
+test "where there's no room, the late bowls wait one by one, oldest first" {
+  saved = filled_in_turn([101, 103])
+  var list = filled_in_turn([100, 101, 102, 103, 104, 105]), tries = List<List<Int>>()
+  while list.leave_out_late_bowl(saved) { tries.push(list.first_handfuls()) }
+  expect tries == [[105, 104, 103, 102, 101], [105, 104, 103, 101], [105, 103, 101]]
 }

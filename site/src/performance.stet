@@ -13,7 +13,10 @@ import ./timekeeping
 pub type Stage = waiting | playing | paused
 
 pub var stage = Stage.waiting
-pub var round = Round(Random.below(1_000_000_000), gift: linked_recipe(), yours: saving.recipes)
+
+pub var round =
+  Round(Random.below(1_000_000_000), gift: linked_recipe(), yours: saving.listed.recipes)
+
 pub live is_link_broken = router.query("recipe") is not none and linked_recipe() is none
 
 // A change to this is heard at once, even if the round is behind.

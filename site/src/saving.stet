@@ -1,21 +1,27 @@
 // Keeps the listener's recipes in the browser, whose tabs share them.
 import storage
 import ./bowl { Recipe }
-import ./keepsakes { Unsaved }
+import ./keepsakes { FailedSave, Keepsakes }
 import ./performance
+
+const storage_key = "recipes"
 
 // The text is saved as it is, since one wrong letter would spoil all of it as JSON. This only reads
 // it, since a slot whose own save has failed takes nothing more from other tabs.
-live slot = storage.slot("recipes", "", from_text: as_saved, to_text: as_is, shows_notice: false)
+live slot = storage.slot(storage_key, "", from_text: as_text, to_text: as_is, shows_notice: false)
 live saved = keepsakes.read(@slot.value)
 
-var unsaved: Unsaved? = none
-live listed = @unsaved?.merged_with(@saved) else @saved
+// This tab's last save, unless all of it went in.
+var failed_save: FailedSave? = none
 
-pub live recipes = @listed.recipes
-pub live unsaved_recipes = @recipes.filter(recipe => not @saved.recipes.has(recipe))
+// What's saved, and this tab's late bowls, which have yet to be.
+pub live listed = list_after(@failed_save)
 
-fn as_saved(text: Str) -> Text? { text }
+pub fn is_late(recipe: Recipe) -> Bool { not @saved.recipes.has(recipe) }
+
+fn list_after(failure: FailedSave?) -> Keepsakes { failure?.merged_with(@saved) else @saved }
+
+fn as_text(text: Str) -> Text? { text }
 
 fn as_is(text: Text) -> Text { text }
 
@@ -24,28 +30,27 @@ task save_new_bowl {
   restart on performance.round.filled_here()?.generation
 
   cook = performance.round.filled_here() else return
-  unsaved_before = @unsaved
-  add(cook.recipe)
+  earlier_failure = @failed_save
+  @failed_save = save(cook.recipe, earlier_failure)
 
   // A browser has no lock, so another tab that saved at the same moment may have written over it.
+  // That would lose the late bowls that went with it too, so the second try has the same ones.
   await sleep(250ms)
-  if @recipes.has(cook.recipe) { return }
-  @unsaved = unsaved_before
-  add(cook.recipe)
+  if not @listed.recipes.has(cook.recipe) { @failed_save = save(cook.recipe, earlier_failure) }
 }
 
-fn add(recipe: Recipe) {
+// Saves a new bowl, along with those that an earlier failure left late.
+fn save(recipe: Recipe, earlier_failure: FailedSave?) -> FailedSave? {
   @slot.read_again()
-  var kept = @listed
-  kept.add(recipe)
+  var wanted = list_after(earlier_failure)
+  wanted.add(recipe)
+  write_what_fits(wanted)
+  @slot.read_again()
+  if @saved == wanted { none } else { FailedSave { wanted, found: @saved } }
+}
 
-  // If there's only room for some of the unsaved bowls, the oldest wait.
-  var fitting = copy kept
-  var waiting = @unsaved_recipes.filter(late => late != recipe)
-  while not Storage.set(:local, "recipes", fitting.write()) {
-    fitting.remove(waiting.pop() else break)
+fn write_what_fits(take list: Keepsakes) {
+  while not Storage.set(:local, storage_key, list.write()) {
+    if not list.leave_out_late_bowl(@saved) { return }
   }
-
-  @slot.read_again()
-  @unsaved = if @saved == kept { none } else { Unsaved { listed: kept, saved: @saved } }
 }

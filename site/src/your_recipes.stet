@@ -11,12 +11,15 @@ import ./saving
 fn choose(recipe: Recipe) { window.location.assign("?recipe={link.write(recipe)}") }
 
 pub view YourRecipes() {
-  if saving.recipes.is_empty() { return }
+  live recipes = saving.listed.recipes
+  live late = @recipes.filter(saving.is_late)
+
+  if @recipes.is_empty() { return }
 
   <section aria-labelledby="your-recipes">
     <h2 id="your-recipes">"Your recipes"</h2>
     <ol>
-      for recipe in saving.recipes key link.write(recipe) {
+      for recipe in @recipes key link.write(recipe) {
         <li>
           <Button class="recipe" title="Start again with this recipe" on.press={choose(recipe)}>
             for index, grams in recipe.handfuls key index {
@@ -26,9 +29,9 @@ pub view YourRecipes() {
         </li>
       }
     </ol>
-    if saving.unsaved_recipes.any(recipe => recipe == performance.round.your_recipe()) {
+    if @late.any(recipe => recipe == performance.round.your_recipe()) {
       <p role="status">"This browser wouldn’t save your last bowl. Copy its link to keep it."</p>
-    } else if not saving.unsaved_recipes.is_empty() {
+    } else if not @late.is_empty() {
       <p role="status">
         "This browser wouldn’t save an earlier bowl. It will try again with your next."
       </p>
