@@ -130,9 +130,12 @@ def find_chromium():
 class QuietFiles(http.server.SimpleHTTPRequestHandler):
     def do_GET(self):
         if self.server.fault is None:
-            super().do_GET()
+            self.send_file()
         else:
             self.server.fault(self)
+
+    def send_file(self):
+        super().do_GET()
 
     def log_message(self, *_):
         pass

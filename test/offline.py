@@ -1,11 +1,12 @@
 #!/usr/bin/env python3
 """Keeps the page from loading its sound, and listens for it once the connection is back."""
 import sys
+import threading
 
 sys.dont_write_bytecode = True
 from hearing import wait_for_note, wait_for_rest
-from page import HELD_CLOCK, MICROPHONE, PLAY_BUTTON, SPACE, expect, let_pass, notices, opened, tap
-from page import wait_until, weight
+from page import HELD_CLOCK, MICROPHONE, PATIENCE_SECONDS, PLAY_BUTTON, SPACE, expect, let_pass
+from page import notices, opened, tap, wait_until, weight
 
 LOAD_COUNTER = """{
   window.loadsEnded = 0;
@@ -84,6 +85,26 @@ def check_advice(tab):
     expect("in a pause, it only says to listen", notices(tab).endswith("and then press Listen."))
 
 
+def check_slow_retry(tab):
+    tab.server.fault = drop_connection
+    tab.press_in(PLAY_BUTTON, SPACE)
+    wait_for_notice(tab)
+
+    is_asked, is_let_through = threading.Event(), threading.Event()
+
+    def hold_back(request):
+        is_asked.set()
+        is_let_through.wait(PATIENCE_SECONDS)
+        request.send_file()
+
+    tab.server.fault = hold_back
+    pause_and_listen(tab)
+    wait_until("it tries again", is_asked.is_set)
+    expect("the notice stays while it does", "couldn’t be loaded" in notices(tab))
+    is_let_through.set()
+    wait_until("and goes when the sound has loaded", lambda: not notices(tab))
+
+
 def check_sticking(tab):
     """The sound's clock mustn't go back, since the page relies on it after a gap."""
     tab.server.fault = drop_connection
@@ -118,10 +139,14 @@ for fault, try_again, failures in [
     with opened(f"for {fault.__name__} and {try_again.__name__}", FIRST_SCRIPT) as tab:
         check_trying_again(tab, fault, try_again, failures)
 
-for check in [check_advice, check_sticking]:
+for check in [check_advice, check_slow_retry, check_sticking]:
     with opened("with a microphone", FIRST_SCRIPT) as tab:
         check(tab)
 
-for part in ["window.AudioContext", "BaseAudioContext.prototype.audioWorklet"]:
-    with opened(f"without {part}", f"{FIRST_SCRIPT} delete {part};") as tab:
+for description, lack in [
+    ("with no sound at all", "delete window.AudioContext;"),
+    ("with no audio thread", "delete BaseAudioContext.prototype.audioWorklet;"),
+    ("refusing to run the sound", "AudioContext.prototype.resume = async () => { throw new DOMException() };"),
+]:
+    with opened(description, FIRST_SCRIPT + lack) as tab:
         check_having_no_sound(tab)

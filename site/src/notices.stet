@@ -4,9 +4,9 @@ import ./performance
 import ./sharing
 
 pub view Notices() {
-  if speaker.is_unavailable {
+  if speaker.trouble == :unavailable {
     <p role="alert">"This browser can’t make the sound here, so the window plays in silence."</p>
-  } else if speaker.has_failed_to_load {
+  } else if speaker.trouble == :not_loaded {
     <p role="alert">
       "The sound couldn’t be loaded. Check your connection, and then press "
       if performance.stage == :playing { "Pause and Listen." } else { "Listen." }
