@@ -16,6 +16,10 @@ fn is_original_on(tab: BrowserTab) -> Bool {
   tab.attribute(role(:switch, "Sing the original"), "aria-checked") == "true"
 }
 
+fn has_original_row(tab: BrowserTab) -> Bool {
+  rows(tab).any(row => row.starts_with("The original"))
+}
+
 fn expect_nobody(tab: BrowserTab) {
   expect line(tab).starts_with("Nobody is singled out.") and not tab.is_visible("Hear everyone")
   expect chosen_rows(tab).is_empty()
@@ -150,7 +154,29 @@ test "the original has the last row and counts in the unison, but is no cook" {
   expect not tab.is_visible("Your recipes") and tab.stored_keys(:local).is_empty()
   tab.press_in("Sing the original", "space")
   wait(2s)
-  expect not is_original_on(tab) and not rows(tab).any(row => row.starts_with("The original"))
+  expect not is_original_on(tab) and not has_original_row(tab)
+}
+
+test "the original's row takes half a second to go while the music plays, and no time in a pause" {
+  set_time_limit(120s)
+  tab = opened()
+  tab.click("Sing the original")
+  tab.click("Listen")
+  wait(2s)
+  tab.click("Sing the original")
+  wait(250ms)
+  expect has_original_row(tab) and not is_original_on(tab)
+
+  // That's the rest of the half second, and then a frame.
+  wait(250ms + 250ms)
+  expect not has_original_row(tab)
+
+  tab.click("Sing the original")
+  wait(1s)
+  tab.click("Pause")
+  expect has_original_row(tab)
+  tab.click("Sing the original")
+  expect not has_original_row(tab)
 }
 
 test "the original takes up your bowl in the next, and the bowl in the middle stays yours" {
@@ -181,30 +207,4 @@ test "in a large crowd, the focus stays with a cook who's scrolled out of sight,
   skip(tab, 14s)
   expect tab.is_focused("Rosa") and chosen_rows(tab) == ["Rosa"]
   expect rows(tab).last()?.starts_with("The original") == true
-}
-
-fn has_original_row(tab: BrowserTab) -> Bool {
-  rows(tab).any(row => row.starts_with("The original"))
-}
-
-test "the original's row takes half a second to go while the music plays, and no time in a pause" {
-  set_time_limit(120s)
-  tab = opened()
-  tab.click("Sing the original")
-  tab.click("Listen")
-  wait(2s)
-  tab.click("Sing the original")
-  wait(250ms)
-  expect has_original_row(tab) and not is_original_on(tab)
-
-  // That's the rest of the half second, and then a frame.
-  wait(250ms + 250ms)
-  expect not has_original_row(tab)
-
-  tab.click("Sing the original")
-  wait(1s)
-  tab.click("Pause")
-  expect has_original_row(tab)
-  tab.click("Sing the original")
-  expect not has_original_row(tab)
 }

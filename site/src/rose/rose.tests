@@ -1,52 +1,10 @@
-// These tests read the window back from the canvas's pixels.
-import math { tau }
-import test_tabs { BrowserTab, TestColor, css, wait }
+import test_tabs { BrowserTab, css, wait }
 import ../helpers { chosen_rows, opened, playing, pour, press, rows, skip, sparingly }
+import ./pixels {
+  colors, expect_ring, is_edged, is_gold, is_lit, is_lit_between, is_note_at, tint, vividness,
+}
 
 with test_tabs
-
-// The colors at these pitches, on a circle. The picture's edge has a radius of 500.
-fn colors(tab: BrowserTab, radius: F64, pitches: [Int]) -> List<TestColor> {
-  half = tab.bounding_box(css("#glass")).width / 2.0
-  reach = half * radius / 500.0
-  pitches.map(cents => {
-    angle = tau * F64(cents) / 1200.0
-    tab.color_at(css("#glass"), half + reach * angle.sin(), half - reach * angle.cos())
-  })
-}
-
-fn is_lit(color: TestColor) -> Bool { max(color.r, max(color.g, color.b)) > 140 }
-
-// Whether the brightly lit glass starts and ends at these pitches. It looks every six cents.
-fn is_lit_between(tab: BrowserTab, radius: F64, from: Int, to: Int) -> Bool {
-  circle = colors(tab, radius, List.filled_by(200, i => 6 * i + 3))
-  first = circle.find_where(is_lit) else return false
-  last = circle.find_last_where(is_lit) else return false
-  (6 * first + 3 - from).abs() <= 9 and (6 * last + 3 - to).abs() <= 9
-}
-
-fn tint(color: TestColor) -> Text {
-  if color.r > max(color.g, color.b) { "red" } else if color.g > color.b { "green" } else { "blue" }
-}
-
-test "the pane that's lit runs from the last note to this one" {
-  set_time_limit(120s)
-  tab = playing()
-  wait(4s)
-  expect is_lit_between(tab, 215.0, 204, 316)
-  wait(4.5s)
-  expect is_lit_between(tab, 215.0, 702, 884)
-}
-
-test "your ring shows your own handfuls, outside your grandmother's" {
-  set_time_limit(120s)
-  tab = playing()
-  pour(tab, [400, 300])
-  expect is_lit_between(tab, 330.0, 400, 700)
-  expect colors(tab, 330.0, [17, 383, 417, 683]).map(tint) == ["blue", "blue", "red", "red"]
-  expect is_lit_between(tab, 170.0, 204, 316)
-  expect colors(tab, 170.0, [187, 223, 297, 331]).map(tint) == ["blue", "red", "red", "green"]
-}
 
 // At twice the usual sharpness, even the finest line covers whole pixels.
 fn playing_sharply() -> BrowserTab {
@@ -65,16 +23,41 @@ fn look_after(tab: BrowserTab, time: Duration) {
   wait(500ms)
 }
 
-// How many cents a distance along this circle spans.
-fn cents_along(radius: F64, distance: F64) -> Int {
-  (1200.0 * distance / (tau * radius)).ceil().to_int_clamped()
+// Taps the window at this radius, a little after three o'clock.
+fn tap_at(tab: BrowserTab, radius: F64) {
+  half = tab.bounding_box(css("#glass")).width / 2.0
+  reach = half * radius / 500.0
+  tab.finger_down(css("#glass"), half + 0.8 * reach, half + 0.6 * reach)
+  tab.finger_up()
+  wait(1s)
 }
 
-// Whether a thin white line crosses the circle at this pitch.
-fn is_note_at(tab: BrowserTab, radius: F64, cents: Int) -> Bool {
-  beside = cents_along(radius, 3.0)
-  across = colors(tab, radius, [cents - beside, cents, cents + beside])
-  across.map(color => min(color.r, min(color.g, color.b)) > 220) == [false, true, false]
+// The middle of each of ten rings, youngest first, this many seconds into a bowl.
+fn middles_of_ten_rings(seconds: F64) -> List<F64> {
+  shares = List.filled_by(10, place => (1.0 - (seconds + 14.0 * F64(place)) / 140.0).pow(0.8))
+  scale = (436.0 - 104.0) / shares.sum()
+  List.filled_by(10, place => 436.0 - scale * (shares[..place].sum() + shares[place] / 2.0))
+}
+
+fn weights_in(row: Str) -> List<Int> { row.words().list().filter_map(word => word.to_int()) }
+
+test "the pane that's lit runs from the last note to this one" {
+  set_time_limit(120s)
+  tab = playing()
+  wait(4s)
+  expect is_lit_between(tab, 215.0, 204, 316)
+  wait(4.5s)
+  expect is_lit_between(tab, 215.0, 702, 884)
+}
+
+test "your ring shows your own handfuls, outside your grandmother's" {
+  set_time_limit(120s)
+  tab = playing()
+  pour(tab, [400, 300])
+  expect is_lit_between(tab, 330.0, 400, 700)
+  expect colors(tab, 330.0, [17, 383, 417, 683]).map(tint) == ["blue", "blue", "red", "red"]
+  expect is_lit_between(tab, 170.0, 204, 316)
+  expect colors(tab, 170.0, [187, 223, 297, 331]).map(tint) == ["blue", "red", "red", "green"]
 }
 
 test "the bright line is at the pitch that she's singing, as she slides and as she holds it" {
@@ -113,56 +96,6 @@ test "your pane and your bright line follow your tuning, even in a pause" {
   press(tab, "shift+down", 5)
   wait(250ms)
   expect is_lit_between(tab, 330.0, 0, 154) and is_lit_between(tab, 170.0, 0, 204)
-}
-
-// The middle of each of ten rings, youngest first, this many seconds into a bowl.
-fn middles_of_ten_rings(seconds: F64) -> List<F64> {
-  shares = List.filled_by(10, place => (1.0 - (seconds + 14.0 * F64(place)) / 140.0).pow(0.8))
-  scale = (436.0 - 104.0) / shares.sum()
-  List.filled_by(10, place => 436.0 - scale * (shares[..place].sum() + shares[place] / 2.0))
-}
-
-fn weights_in(row: Str) -> List<Int> { row.words().list().filter_map(word => word.to_int()) }
-
-// Old glass is very dim, so this takes off the color of the night that dims it.
-fn undimmed(color: TestColor) -> (F64, F64, F64) {
-  (F64(color.r - 7), F64(color.g - 6), F64(color.b - 20))
-}
-
-fn vividness(color: TestColor) -> Int {
-  (red, green, blue) = undimmed(color)
-  (red.abs() + green.abs() + blue.abs()).to_int_clamped()
-}
-
-// How well a color matches a hue, which is in degrees.
-fn likeness(color: TestColor, hue: Int) -> F64 {
-  (red, green, blue) = undimmed(color)
-  angle = tau * F64(hue) / 360.0
-  red * angle.cos() + green * (angle - tau / 3.0).cos() + blue * (angle + tau / 3.0).cos()
-}
-
-// The glass just to one side of an edge. It looks in three places, since one may be an arch's lead.
-fn glass_beside(tab: BrowserTab, radius: F64, edge: Int, side: Int) -> TestColor {
-  pitches = [6.0, 8.0, 10.0].map(distance => edge + side * cents_along(radius, distance))
-  colors(tab, radius, pitches).max_by(vividness) else panic("there are three colors")
-}
-
-// Each pane ends in lead at its note, where the next one's color starts. The cook is singing the
-// note of handful `sung`, so her bright line covers that lead.
-fn expect_ring(tab: BrowserTab, radius: F64, handfuls: [Int], sung: Int) {
-  for count in 1..=7 {
-    edge = handfuls[..count].sum()
-    if count == sung {
-      expect is_note_at(tab, radius, edge)
-    } else {
-      expect vividness(colors(tab, radius, [edge])[0]) < 10
-    }
-
-    (hue, next_hue) = (rings.hues[count - 1], rings.hues[count % 7])
-    (before, after) = (glass_beside(tab, radius, edge, -1), glass_beside(tab, radius, edge, 1))
-    expect likeness(before, hue) > likeness(before, next_hue)
-    expect likeness(after, next_hue) > likeness(after, hue)
-  }
 }
 
 test "in a full window, each ring's pane is brightest while it sounds" {
@@ -244,22 +177,6 @@ test "the window grows a ring for each cook, but not while it's paused" {
   expect tab.name_of(css("#glass")) == "A stained-glass window of 2 rings"
 }
 
-// Taps the window at this radius, a little after three o'clock.
-fn tap_at(tab: BrowserTab, radius: F64) {
-  half = tab.bounding_box(css("#glass")).width / 2.0
-  reach = half * radius / 500.0
-  tab.finger_down(css("#glass"), half + 0.8 * reach, half + 0.6 * reach)
-  tab.finger_up()
-  wait(1s)
-}
-
-fn is_white(color: TestColor) -> Bool { min(color.r, min(color.g, color.b)) > 230 }
-
-// Whether a white line runs round the window at this radius.
-fn is_edged(tab: BrowserTab, radius: F64) -> Bool {
-  colors(tab, radius, [50, 450, 850]).all(is_white)
-}
-
 test "a tap on a ring singles out its cook and marks it, and one on the bowl or the rim doesn't" {
   set_time_limit(120s)
   tab = sparingly(playing())
@@ -296,8 +213,6 @@ test "after a click on a ring, Space still pours, and your own ring can't be cho
   tap_at(tab, 390.0)
   expect rows(tab)[0] == "You 200 · · · · · · 200" and chosen_rows(tab) == ["Agnes"]
 }
-
-fn is_gold(color: TestColor) -> Bool { (color.r, color.g, color.b) == (0xec, 0xc8, 0x73) }
 
 test "the original has the innermost ring, edged in gold, whose panes move with the studs" {
   set_time_limit(240s)
