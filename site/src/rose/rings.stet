@@ -23,8 +23,6 @@ const afterglow = 0.5
 // `prominence` is how far she has been singled out, from 0 to 1.
 pub data Ring { voice: Voice, inner: F64, outer: F64, prominence: F64 }
 
-pub fn Ring.radius_at(self, fraction: F64) -> F64 { @inner + (@outer - @inner) * fraction }
-
 // The width of the lead round its edge.
 pub fn Ring.leading(self) -> F64 { min((@outer - @inner) * 0.25, 5.0) }
 
