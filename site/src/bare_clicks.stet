@@ -11,8 +11,8 @@ var owed_since: F64? = none
 // it.
 pub fn pointer_left(event: PointerEvent) { @owed_since = event.time_stamp }
 
-// Every control calls this for its clicks. Otherwise a bare click that came soon after would be
-// taken for the one that was owed.
+// The buttons and the window call this for each of their clicks. Otherwise a bare click that came
+// soon after would be taken for the one that was owed.
 pub fn click_arrived() { @owed_since = none }
 
 pub fn is_bare(click: PointerEvent) -> Bool {
